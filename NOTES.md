@@ -1,0 +1,9 @@
+# Notes
+
+## Rules that must always hold
+1. No event is lost or counted twice: each is used by exactly one span, or listed once as an anomaly.
+2. A span's active and paused time add up to its length, and no moment of it is both.
+3. An end is called observed only if the log has a stop at that very time, and a start only if it has a start. What was inferred says so.
+4. One key's events never end up in another key's span.
+5. No span reaches outside the period that was observed.
+6. A key's spans never overlap, unless nesting was asked for, and then the inner one lies within the outer.
