@@ -1,5 +1,9 @@
 # Notes
 
+## Open questions
+- **Should events outside the period inform the spans inside it?** Today they don't: each is an `outside_period` anomaly. So a key that started before the period and stopped after it gets no span. To get one, widen the period.
+- **Does the period include its end?** Today it includes both ends, so that a log's first and last times can be passed as they are. An event on the border of two adjacent periods is seen in both, but no time is counted twice.
+
 ## Rules that must always hold
 1. No event is lost or counted twice: each is used by exactly one span, or listed once as an anomaly.
 2. A span's active and paused time add up to its length, and no moment of it is both.

@@ -1,0 +1,27 @@
+// What pairing returns: the spans, and the events that fit in none of them.
+
+import ./span { Event, Span }
+
+// Why an event fits nowhere.
+pub type Reason =
+  | outside_period  // It's before or after the period that was observed.
+  | not_started     // It needs an open span, and its key had none.
+
+pub data Anomaly { event: Event, reason: Reason }
+
+pub data Pairing<K: Owned> { spans: List<Span<K>> = [], anomalies: List<Anomaly> = [] }
+
+pub fn Pairing.reject(edit self, event: Event, reason: Reason) {
+  @anomalies.push(Anomaly { event, reason })
+}
+
+pub fn Pairing.append(edit self, take other: Pairing<K>) {
+  @spans.append(other.spans)
+  @anomalies.append(other.anomalies)
+}
+
+// Puts the spans in order of their starts, and the anomalies in the order of the caller's list.
+pub fn Pairing.sort(edit self) {
+  @spans.sort_by(span => (span.start.at, span.events[0].index))
+  @anomalies.sort_by_int(anomaly => anomaly.event.index)
+}

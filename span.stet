@@ -1,0 +1,55 @@
+// A finished span and its parts, and the open span that becomes one.
+
+// A stretch of time.
+pub data Period { from: Moment, to: Moment } where from <= to
+
+// For times that come from outside. Returns none if `to` is before `from`.
+pub fn Period.between(from: Moment, to: Moment) -> Period? {
+  if from <= to { Period { from, to } } else { none }
+}
+
+pub fn Period.length(self) -> Duration { @to - @from }
+
+// What an event says that its key did.
+pub type Role = start | stop
+
+// One of the caller's events. `index` is its position in the list that they passed.
+pub data Event { index: Size, at: Moment, role: Role }
+
+// How the time of a span's start or end is known. All but the first are inferred.
+pub type Basis =
+  | observed     // The log has the start or the stop.
+  | restart      // The key started again, with no stop before that.
+  | period_edge  // The span was open at the edge of the period that was observed.
+
+// The start or the end of a span.
+pub data Boundary { at: Moment, basis: Basis }
+
+pub fn Boundary.is_observed(self) -> Bool { @basis == :observed }
+
+// One run of a key, from its start to its end.
+pub type Span<K: Owned> {
+  pub readonly key: K,
+  pub readonly start: Boundary,
+  pub readonly end: Boundary,
+  // The events that it used, in order of time.
+  pub readonly events: List<Event>,
+}
+
+pub fn Span.length(self) -> Duration { @end.at - @start.at }
+
+// A span whose end isn't known yet.
+pub type OpenSpan { start: Boundary, events: List<Event> }
+
+pub fn OpenSpan.started_by(event: Event) -> OpenSpan {
+  OpenSpan { start: Boundary { at: event.at, basis: :observed }, events: [event] }
+}
+
+pub fn OpenSpan.stopped_by<K: Owned>(take self, take key: K, stop: Event) -> Span<K> {
+  @events.push(stop)
+  @ended(key, Boundary { at: stop.at, basis: :observed })
+}
+
+pub fn OpenSpan.ended<K: Owned>(take self, take key: K, end: Boundary) -> Span<K> {
+  Span { key, start: @start, end, events: @events }
+}
