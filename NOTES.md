@@ -11,3 +11,6 @@
 4. One key's events never end up in another key's span.
 5. No span reaches outside the period that was observed.
 6. A key's spans never overlap, unless nesting was asked for, and then the inner one lies within the outer.
+
+## Other rules
+- A stretch that takes no time is left out. A pause and a resume at the same moment still divide the active stretch in two.

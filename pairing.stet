@@ -6,6 +6,8 @@ import ./span { Event, Span }
 pub type Reason =
   | outside_period  // It's before or after the period that was observed.
   | not_started     // It needs an open span, and its key had none.
+  | already_paused  // It pauses a span that was paused.
+  | not_paused      // It resumes a span that was active.
 
 pub data Anomaly { event: Event, reason: Reason }
 

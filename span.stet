@@ -11,7 +11,7 @@ pub fn Period.between(from: Moment, to: Moment) -> Period? {
 pub fn Period.length(self) -> Duration { @to - @from }
 
 // What an event says that its key did.
-pub type Role = start | stop
+pub type Role = start | pause | resume | stop
 
 // One of the caller's events. `index` is its position in the list that they passed.
 pub data Event { index: Size, at: Moment, role: Role }
@@ -32,17 +32,39 @@ pub type Span<K: Owned> {
   pub readonly key: K,
   pub readonly start: Boundary,
   pub readonly end: Boundary,
+  // Between them, these cover the span exactly once. Each is in order, and has no empty stretch.
+  pub readonly active: List<Period>,
+  pub readonly paused: List<Period>,
   // The events that it used, in order of time.
   pub readonly events: List<Event>,
 }
 
 pub fn Span.length(self) -> Duration { @end.at - @start.at }
 
+pub fn Span.active_time(self) -> Duration { @active.sum(stretch => stretch.length()) }
+
+pub fn Span.paused_time(self) -> Duration { @paused.sum(stretch => stretch.length()) }
+
 // A span whose end isn't known yet.
-pub type OpenSpan { start: Boundary, events: List<Event> }
+pub type OpenSpan {
+  start: Boundary,
+  events: List<Event>,
+  // The finished stretches, which reach up to `since`. The current one began there.
+  active: List<Period> = [],
+  paused: List<Period> = [],
+  since: Moment,
+  pub readonly is_paused: Bool = false,
+}
 
 pub fn OpenSpan.started_by(event: Event) -> OpenSpan {
-  OpenSpan { start: Boundary { at: event.at, basis: :observed }, events: [event] }
+  OpenSpan { start: Boundary { at: event.at, basis: :observed }, events: [event], since: event.at }
+}
+
+// Pauses an active span, or resumes a paused one.
+pub fn OpenSpan.toggle(edit self, event: Event) {
+  @finish_stretch(event.at)
+  @is_paused = not @is_paused
+  @events.push(event)
 }
 
 pub fn OpenSpan.stopped_by<K: Owned>(take self, take key: K, stop: Event) -> Span<K> {
@@ -51,5 +73,13 @@ pub fn OpenSpan.stopped_by<K: Owned>(take self, take key: K, stop: Event) -> Spa
 }
 
 pub fn OpenSpan.ended<K: Owned>(take self, take key: K, end: Boundary) -> Span<K> {
-  Span { key, start: @start, end, events: @events }
+  @finish_stretch(end.at)
+  Span { key, start: @start, end, active: @active, paused: @paused, events: @events }
+}
+
+fn OpenSpan.finish_stretch(edit self, at: Moment) {
+  if at == @since { return }
+  stretch = Period { from: @since, to: at }
+  if @is_paused { @paused.push(stretch) } else { @active.push(stretch) }
+  @since = at
 }

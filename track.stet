@@ -19,13 +19,11 @@ pub fn pair_key<K: Key + Copy + Owned>(key: K, events: [Event], period: Period) 
 }
 
 fn Track.add(edit self, event: Event) {
-  if not (@period.from <= event.at <= @period.to) {
-    @done.reject(event, :outside_period)
-    return
-  }
+  if not (@period.from <= event.at <= @period.to) { return @done.reject(event, :outside_period) }
 
   match event.role {
     :start => @start(event)
+    :pause | :resume => @pause_or_resume(event)
     :stop => @stop(event)
   }
 }
@@ -35,11 +33,20 @@ fn Track.start(edit self, event: Event) {
   @open = OpenSpan.started_by(event)
 }
 
-fn Track.stop(edit self, event: Event) {
-  match @open.take() {
-    some(span) => @done.spans.push(span.stopped_by(@key, event))
-    none => @done.reject(event, :not_started)
+fn Track.pause_or_resume(edit self, event: Event) {
+  var span = @open.take() else return @done.reject(event, :not_started)
+  match (event.role, span.is_paused) {
+    (:pause, true) => @done.reject(event, :already_paused)
+    (:resume, false) => @done.reject(event, :not_paused)
+    else => span.toggle(event)
   }
+
+  @open = span
+}
+
+fn Track.stop(edit self, event: Event) {
+  span = @open.take() else return @done.reject(event, :not_started)
+  @done.spans.push(span.stopped_by(@key, event))
 }
 
 fn Track.end_open(edit self, end: Boundary) {
