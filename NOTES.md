@@ -3,6 +3,7 @@
 ## Open questions
 - **Should events outside the period inform the spans inside it?** Today they don't: each is an `outside_period` anomaly. So a key that started before the period and stopped after it gets no span. To get one, widen the period.
 - **Does the period include its end?** Today it includes both ends, so that a log's first and last times can be passed as they are. An event on the border of two adjacent periods is seen in both, but no time is counted twice.
+- **Does a pause in a nested span pause the spans around it?** Today it doesn't. An event belongs to one span, the innermost, and the outer ones keep the state that they had.
 
 ## Rules that must always hold
 1. No event is lost or counted twice: each is used by exactly one span, or listed once as an anomaly.
@@ -14,3 +15,5 @@
 
 ## Other rules
 - A stretch that takes no time is left out. A pause and a resume at the same moment still divide the active stretch in two.
+- A repeated start doesn't resume a paused span.
+- A nested span begins active, even inside a paused one.

@@ -32,6 +32,8 @@ pub type Span<K: Owned> {
   pub readonly key: K,
   pub readonly start: Boundary,
   pub readonly end: Boundary,
+  // How many spans were open around it when it started. It's 0 unless spans are nested.
+  pub readonly depth: Size,
   // Between them, these cover the span exactly once. Each is in order, and has no empty stretch.
   pub readonly active: List<Period>,
   pub readonly paused: List<Period>,
@@ -60,6 +62,8 @@ pub fn OpenSpan.started_by(event: Event) -> OpenSpan {
   OpenSpan { start: Boundary { at: event.at, basis: :observed }, events: [event], since: event.at }
 }
 
+pub fn OpenSpan.repeat(edit self, start: Event) { @events.push(start) }
+
 // Pauses an active span, or resumes a paused one.
 pub fn OpenSpan.toggle(edit self, event: Event) {
   @finish_stretch(event.at)
@@ -67,14 +71,14 @@ pub fn OpenSpan.toggle(edit self, event: Event) {
   @events.push(event)
 }
 
-pub fn OpenSpan.stopped_by<K: Owned>(take self, take key: K, stop: Event) -> Span<K> {
+pub fn OpenSpan.stopped_by<K: Owned>(take self, take key: K, depth: Size, stop: Event) -> Span<K> {
   @events.push(stop)
-  @ended(key, Boundary { at: stop.at, basis: :observed })
+  @ended(key, depth, Boundary { at: stop.at, basis: :observed })
 }
 
-pub fn OpenSpan.ended<K: Owned>(take self, take key: K, end: Boundary) -> Span<K> {
+pub fn OpenSpan.ended<K: Owned>(take self, take key: K, depth: Size, end: Boundary) -> Span<K> {
   @finish_stretch(end.at)
-  Span { key, start: @start, end, active: @active, paused: @paused, events: @events }
+  Span { key, start: @start, end, depth, active: @active, paused: @paused, events: @events }
 }
 
 fn OpenSpan.finish_stretch(edit self, at: Moment) {

@@ -3,6 +3,7 @@
 pub module
 
 import ./pairing
+import ./policy
 import ./span
 import ./track
 
@@ -12,6 +13,8 @@ pub type Event = span.Event
 pub type Basis = span.Basis
 pub type Boundary = span.Boundary
 pub type Span<K: Owned> = span.Span<K>
+pub type Policy = policy.Policy
+pub type SecondStart = policy.SecondStart
 pub type Reason = pairing.Reason
 pub type Anomaly = pairing.Anomaly
 pub type Pairing<K: Owned> = pairing.Pairing<K>
@@ -28,6 +31,7 @@ pub fn pair<T, K: Key + Copy + Owned>(
   time: pure fn(T) -> Moment,
   role: pure fn(T) -> Role,
   period: Period,
+  policy: Policy,
 ) -> Pairing<K> {
   var by_key = Map<K, List<Event>>()
   for index, event in events {
@@ -35,7 +39,7 @@ pub fn pair<T, K: Key + Copy + Owned>(
   }
 
   var all = Pairing<K> {}
-  for name, group in by_key { all.append(track.pair_key(name, group, period)) }
+  for name, group in by_key { all.append(track.pair_key(name, group, period, policy)) }
   all.sort()
   all
 }

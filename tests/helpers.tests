@@ -1,8 +1,10 @@
 // A short way to write logs and results. Times are in seconds.
 
-import spans { Boundary, Pairing, Period, Role, Span }
+import spans { Boundary, Pairing, Period, Policy, Role, Span }
 
 pub data Line { machine: Text, at: Moment, role: Role }
+
+pub const usual = Policy { second_start: :restart }
 
 pub fn at(seconds: Int) -> Moment { Moment.from_seconds(seconds) }
 
@@ -20,12 +22,14 @@ pub fn parse(log: Str) -> List<Line> {
   })
 }
 
-pub fn pair_lines(lines: [Line], observed: Period) -> Pairing<Text> {
-  spans.pair(lines, line => line.machine, line => line.at, line => line.role, observed)
+pub fn pair_lines(lines: [Line], observed: Period, policy: Policy = usual) -> Pairing<Text> {
+  spans.pair(lines, line => line.machine, line => line.at, line => line.role, observed, policy)
 }
 
 // Pairs a log that covers the seconds from 0 to 100.
-pub fn pair_log(log: Str) -> Pairing<Text> { pair_lines(parse(log), period(0, 100)) }
+pub fn pair_log(log: Str, policy: Policy = usual) -> Pairing<Text> {
+  pair_lines(parse(log), period(0, 100), policy)
+}
 
 // Gives a line for each span, with the indexes of its events, and then one for each anomaly.
 pub fn outline(pairing: Pairing<Text>) -> List<Text> {
