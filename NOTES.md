@@ -1,7 +1,7 @@
 # Notes
 
 ## Open questions
-- **Should events outside the period inform the spans inside it?** Today they don't: each is an `outside_period` anomaly. So a key that started before the period and stopped after it gets no span. To get one, widen the period.
+- **Should events outside the period inform the spans inside it?** Today they don't: each is an `outside_period` anomaly. So a key that started before the period and stopped after it gets no span. To get one, widen the period. And `:from_period_start` presumes a span even if an event before the period says that the key had stopped.
 - **Does the period include its end?** Today it includes both ends, so that a log's first and last times can be passed as they are. An event on the border of two adjacent periods is seen in both, but no time is counted twice.
 - **Does a pause in a nested span pause the spans around it?** Today it doesn't. An event belongs to one span, the innermost, and the outer ones keep the state that they had.
 
@@ -17,3 +17,6 @@
 - A stretch that takes no time is left out. A pause and a resume at the same moment still divide the active stretch in two.
 - A repeated start doesn't resume a paused span.
 - A nested span begins active, even inside a paused one.
+- A span that's presumed from the period's start was paused until its first event if that's a resume, and otherwise active.
+- At most one span of a key is presumed, even with nesting, where a second unmatched stop might belong to an outer span. That stop is an anomaly.
+- If an open span is dropped by `still_open: :anomaly`, the spans that stopped inside it are kept, with the depths that they had.

@@ -8,6 +8,7 @@ pub type Reason =
   | not_started     // It needs an open span, and its key had none.
   | already_paused  // It pauses a span that was paused.
   | not_paused      // It resumes a span that was active.
+  | never_stopped   // Its span was still open at the end, and the policy keeps no such span.
 
 pub data Anomaly { event: Event, reason: Reason }
 

@@ -21,6 +21,7 @@ pub type Basis =
   | observed     // The log has the start or the stop.
   | restart      // The key started again, with no stop before that.
   | period_edge  // The span was open at the edge of the period that was observed.
+  | last_event   // The span never stopped, and this is the last that was seen of its key.
 
 // The start or the end of a span.
 pub data Boundary { at: Moment, basis: Basis }
@@ -50,7 +51,7 @@ pub fn Span.paused_time(self) -> Duration { @paused.sum(stretch => stretch.lengt
 // A span whose end isn't known yet.
 pub type OpenSpan {
   start: Boundary,
-  events: List<Event>,
+  pub readonly events: List<Event>,
   // The finished stretches, which reach up to `since`. The current one began there.
   active: List<Period> = [],
   paused: List<Period> = [],
@@ -60,6 +61,11 @@ pub type OpenSpan {
 
 pub fn OpenSpan.started_by(event: Event) -> OpenSpan {
   OpenSpan { start: Boundary { at: event.at, basis: :observed }, events: [event], since: event.at }
+}
+
+// A span that was already open when the period began, at `from`.
+pub fn OpenSpan.presumed(from: Moment, is_paused: Bool) -> OpenSpan {
+  OpenSpan { start: Boundary { at: from, basis: :period_edge }, events: [], since: from, is_paused }
 }
 
 pub fn OpenSpan.repeat(edit self, start: Event) { @events.push(start) }

@@ -15,6 +15,8 @@ pub type Boundary = span.Boundary
 pub type Span<K: Owned> = span.Span<K>
 pub type Policy = policy.Policy
 pub type SecondStart = policy.SecondStart
+pub type OrphanedStop = policy.OrphanedStop
+pub type StillOpen = policy.StillOpen
 pub type Reason = pairing.Reason
 pub type Anomaly = pairing.Anomaly
 pub type Pairing<K: Owned> = pairing.Pairing<K>

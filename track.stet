@@ -8,6 +8,8 @@ type Track<K: Key + Copy + Owned> {
   key: K,
   period: Period,
   policy: Policy,
+  // The time of the latest event that a span has used, or the period's start if there's none yet.
+  last_used: Moment,
   // The outermost is first. There's at most one unless spans are nested.
   open: List<OpenSpan> = [],
   done: Pairing<K> = Pairing {},
@@ -20,15 +22,14 @@ pub fn pair_key<K: Key + Copy + Owned>(
   period: Period,
   policy: Policy,
 ) -> Pairing<K> {
-  var track = Track { key, period, policy }
+  var track = Track { key, period, policy, last_used: period.from }
   for event in events.sorted_by(event => event.at) { track.add(event) }
-  track.end_open(Boundary { at: period.to, basis: :period_edge })
+  track.finish()
   track.done
 }
 
 fn Track.add(edit self, event: Event) {
   if not (@period.from <= event.at <= @period.to) { return @done.reject(event, :outside_period) }
-
   match event.role {
     :start => @start(event)
     :pause | :resume => @pause_or_resume(event)
@@ -37,6 +38,7 @@ fn Track.add(edit self, event: Event) {
 }
 
 fn Track.start(edit self, event: Event) {
+  @last_used = event.at
   match @policy.second_start {
     :restart => @end_open(Boundary { at: event.at, basis: :restart })
     :nest => {}
@@ -47,21 +49,48 @@ fn Track.start(edit self, event: Event) {
 }
 
 fn Track.pause_or_resume(edit self, event: Event) {
-  var span = @open.pop() else return @done.reject(event, :not_started)
+  var span = @take_span_for(event) else return @done.reject(event, :not_started)
   match (event.role, span.is_paused) {
     (:pause, true) => @done.reject(event, :already_paused)
     (:resume, false) => @done.reject(event, :not_paused)
-    else => span.toggle(event)
+    else => {
+      span.toggle(event)
+      @last_used = event.at
+    }
   }
 
   @open.push(span)
 }
 
 fn Track.stop(edit self, event: Event) {
-  span = @open.pop() else return @done.reject(event, :not_started)
+  span = @take_span_for(event) else return @done.reject(event, :not_started)
   @done.spans.push(span.stopped_by(@key, @open.size, event))
+  @last_used = event.at
+}
+
+// Takes out the span that a pause, a resume or a stop is about. That's the innermost open span, or
+// one that the policy presumes to have been open since the period began.
+fn Track.take_span_for(edit self, event: Event) -> OpenSpan? {
+  if @open.pop() is some(span) { return span }
+  if @policy.orphaned_stop == :anomaly or not @done.spans.is_empty() { return none }
+  OpenSpan.presumed(@period.from, is_paused: event.role == :resume)
+}
+
+// Settles the spans that are still open at the end of the period.
+fn Track.finish(edit self) {
+  match @policy.still_open {
+    :until_period_end => @end_open(Boundary { at: @period.to, basis: :period_edge })
+    :until_last_event => @end_open(Boundary { at: @last_used, basis: :last_event })
+    :anomaly => @reject_open()
+  }
 }
 
 fn Track.end_open(edit self, end: Boundary) {
   while @open.pop() is some(span) { @done.spans.push(span.ended(@key, @open.size, end)) }
+}
+
+fn Track.reject_open(edit self) {
+  while @open.pop() is some(span) {
+    for event in span.events { @done.reject(event, :never_stopped) }
+  }
 }

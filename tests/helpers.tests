@@ -4,7 +4,11 @@ import spans { Boundary, Pairing, Period, Policy, Role, Span }
 
 pub data Line { machine: Text, at: Moment, role: Role }
 
-pub const usual = Policy { second_start: :restart }
+pub const usual = Policy {
+  second_start: :restart,
+  orphaned_stop: :anomaly,
+  still_open: :until_period_end,
+}
 
 pub fn at(seconds: Int) -> Moment { Moment.from_seconds(seconds) }
 
