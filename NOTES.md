@@ -4,6 +4,7 @@
 - **Should events outside the period inform the spans inside it?** Today they don't: each is an `outside_period` anomaly. So a key that started before the period and stopped after it gets no span. To get one, widen the period. And `:from_period_start` presumes a span even if an event before the period says that the key had stopped.
 - **Does the period include its end?** Today it includes both ends, so that a log's first and last times can be passed as they are. An event on the border of two adjacent periods is seen in both, but no time is counted twice.
 - **Does a pause in a nested span pause the spans around it?** Today it doesn't. An event belongs to one span, the innermost, and the outer ones keep the state that they had.
+- **What does a timeout count from, and where does it end a span?** The spec doesn't say, so there's one from the start and one from the last event. Both run during pauses, and both end the span when they run out, so the time up to then is counted. A caller who wants less can read the time of the span's last event.
 
 ## Rules that must always hold
 1. No event is lost or counted twice: each is used by exactly one span, or listed once as an anomaly.
@@ -20,3 +21,6 @@
 - A span that's presumed from the period's start was paused until its first event if that's a resume, and otherwise active.
 - At most one span of a key is presumed, even with nesting, where a second unmatched stop might belong to an outer span. That stop is an anomaly.
 - If an open span is dropped by `still_open: :anomaly`, the spans that stopped inside it are kept, with the depths that they had.
+- An event at the very moment that a timeout runs out is in time. A timeout that runs out exactly at the period's end counts as a timeout.
+- An anomaly changes no span, and so doesn't put off `max_silence`. A repeated start does.
+- No span is presumed from the period's start if it would have timed out before the key's first event.

@@ -19,5 +19,29 @@ pub type StillOpen =
   | until_last_event  // It ends at the last event that any span of its key used.
   | anomaly           // There's no span, and each of its events is an anomaly.
 
-// These have no defaults, since each changes the totals, and no choice suits every log.
-pub data Policy { second_start: SecondStart, orphaned_stop: OrphanedStop, still_open: StillOpen }
+// For no timeout, write none. Zero is ruled out, since it's often taken to mean that.
+pub type Timeout = Duration where it > 0s
+
+pub data Policy {
+  // These have no defaults, since each changes the totals, and no choice suits every log.
+  second_start: SecondStart,
+  orphaned_stop: OrphanedStop,
+  still_open: StillOpen,
+  // A span ends when either timeout runs out, along with any that are nested in it. This one counts
+  // from its start.
+  max_length: Timeout? = none,
+  // This one counts from the last event that any span of its key used.
+  max_silence: Timeout? = none,
+}
+
+// When a span times out, or none if that isn't by `limit`.
+pub fn Policy.deadline(self, started: Moment, last_used: Moment, limit: Moment) -> Moment? {
+  by_length = runs_out(@max_length, started, limit)
+  runs_out(@max_silence, last_used, by_length else limit) else by_length
+}
+
+fn runs_out(timeout: Timeout?, from: Moment, limit: Moment) -> Moment? {
+  // This subtracts first, because a sum past the last Moment would be clamped, and seem to be in
+  // time.
+  if timeout is some(wait) and wait <= limit - from { from + wait } else { none }
+}

@@ -20,6 +20,7 @@ pub data Event { index: Size, at: Moment, role: Role }
 pub type Basis =
   | observed     // The log has the start or the stop.
   | restart      // The key started again, with no stop before that.
+  | timeout      // One of the policy's timeouts ran out.
   | period_edge  // The span was open at the edge of the period that was observed.
   | last_event   // The span never stopped, and this is the last that was seen of its key.
 
@@ -50,7 +51,7 @@ pub fn Span.paused_time(self) -> Duration { @paused.sum(stretch => stretch.lengt
 
 // A span whose end isn't known yet.
 pub type OpenSpan {
-  start: Boundary,
+  pub readonly start: Boundary,
   pub readonly events: List<Event>,
   // The finished stretches, which reach up to `since`. The current one began there.
   active: List<Period> = [],

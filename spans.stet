@@ -17,6 +17,7 @@ pub type Policy = policy.Policy
 pub type SecondStart = policy.SecondStart
 pub type OrphanedStop = policy.OrphanedStop
 pub type StillOpen = policy.StillOpen
+pub type Timeout = policy.Timeout
 pub type Reason = pairing.Reason
 pub type Anomaly = pairing.Anomaly
 pub type Pairing<K: Owned> = pairing.Pairing<K>

@@ -30,6 +30,7 @@ pub fn pair_key<K: Key + Copy + Owned>(
 
 fn Track.add(edit self, event: Event) {
   if not (@period.from <= event.at <= @period.to) { return @done.reject(event, :outside_period) }
+  if @deadline_before(event.at) is some(at) { @end_open(Boundary { at, basis: :timeout }) }
   match event.role {
     :start => @start(event)
     :pause | :resume => @pause_or_resume(event)
@@ -73,11 +74,26 @@ fn Track.stop(edit self, event: Event) {
 fn Track.take_span_for(edit self, event: Event) -> OpenSpan? {
   if @open.pop() is some(span) { return span }
   if @policy.orphaned_stop == :anomaly or not @done.spans.is_empty() { return none }
+  if @deadline_before(event.at) is not none { return none }
   OpenSpan.presumed(@period.from, is_paused: event.role == :resume)
+}
+
+// When the open spans time out, or none if that isn't within the period. They all do so together,
+// since the outermost is the first to reach `max_length`. If none is open, this is about the span
+// that might be presumed.
+fn Track.deadline(self) -> Moment? {
+  started = @open.first()?.start.at else @period.from
+  @policy.deadline(started, @last_used, @period.to)
+}
+
+// The deadline, if an event at `now` has missed it. One at the deadline itself is in time.
+fn Track.deadline_before(self, now: Moment) -> Moment? {
+  if @deadline() is some(at) and at < now { at } else { none }
 }
 
 // Settles the spans that are still open at the end of the period.
 fn Track.finish(edit self) {
+  if @deadline() is some(at) { @end_open(Boundary { at, basis: :timeout }) }
   match @policy.still_open {
     :until_period_end => @end_open(Boundary { at: @period.to, basis: :period_edge })
     :until_last_event => @end_open(Boundary { at: @last_used, basis: :last_event })
