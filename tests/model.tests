@@ -1,0 +1,125 @@
+// A slow, plain version of the rules, which watches a clock tick from second to second. It uses the
+// package's types, and none of its code.
+
+import spans { Basis, Policy, Reason }
+import ./helpers { Line }
+
+pub data Run {
+  machine: Text,
+  start: (Int, Basis),
+  end: (Int, Basis)? = none,
+  depth: Int = 0,
+  lines: List<Int> = [],
+  active_seconds: List<Int> = [],
+  paused_seconds: List<Int> = [],
+}
+
+pub data Outcome { runs: List<Run> = [], anomalies: List<(Int, Reason)> = [] }
+
+type Running { run: Run, is_paused: Bool = false }
+
+type Machine { name: Text, heard: Int, running: List<Running> = [], outcome: Outcome = Outcome {} }
+
+pub fn pair(log: [Line], from: Int, to: Int, policy: Policy) -> Outcome {
+  var all = Outcome {}
+  for name in Set.of(log.map(line => line.machine)) {
+    outcome = watch(name, log, from, to, policy)
+    all.runs += outcome.runs
+    all.anomalies += outcome.anomalies
+  }
+
+  for index, line in log {
+    if line.at.seconds() < from or line.at.seconds() > to {
+      all.anomalies.push((index, :outside_period))
+    }
+  }
+
+  all.runs.sort_by(run => (run.start.0, run.lines[0]))
+  all.anomalies.sort_by(anomaly => anomaly.0)
+  all
+}
+
+fn watch(name: Str, log: [Line], from: Int, to: Int, policy: Policy) -> Outcome {
+  var machine = Machine { name, heard: from }
+  seen = log.filter(line => line.machine == name and from <= line.at.seconds() <= to)
+  if policy.orphaned_stop == :from_period_start
+      and seen.min_by(line => line.at) is some(first)
+      and first.role != :start {
+    run = Run { machine: name, start: (from, :period_edge) }
+    machine.running.push(Running { run, is_paused: first.role == :resume })
+  }
+
+  for now in from..=to {
+    for index, line in log {
+      if line.machine == name and line.at.seconds() == now { machine.hear(index, line, policy) }
+    }
+
+    if machine.running.any(open => has_lasted(open.run.start.0, now, policy.max_length))
+        or has_lasted(machine.heard, now, policy.max_silence) {
+      machine.end_all(now, :timeout)
+    }
+
+    if now == to { break }
+    for edit open in machine.running {
+      if open.is_paused {
+        open.run.paused_seconds.push(now)
+      } else {
+        open.run.active_seconds.push(now)
+      }
+    }
+  }
+
+  match policy.still_open {
+    :until_period_end => machine.end_all(to, :period_edge)
+    :until_last_event => machine.end_all(machine.heard, :last_event)
+    :anomaly => for open in machine.running {
+      for index in open.run.lines { machine.outcome.anomalies.push((index, :never_stopped)) }
+    }
+  }
+
+  // A presumed run that timed out before anything was heard of it never existed.
+  machine.outcome.runs.retain(run => not run.lines.is_empty())
+  machine.outcome
+}
+
+fn has_lasted(since: Int, now: Int, timeout: Duration?) -> Bool {
+  timeout is some(limit) and now - since >= limit.seconds()
+}
+
+fn Machine.hear(edit self, index: Int, line: Line, policy: Policy) {
+  now = line.at.seconds()
+  if line.role == :start {
+    if policy.second_start == :restart { @end_all(now, :restart) }
+    if @running.is_empty() or policy.second_start == :nest {
+      run = Run { machine: @name, start: (now, :observed), depth: @running.size }
+      @running.push(Running { run })
+    }
+  }
+
+  edit open = @running.last() else return @outcome.anomalies.push((index, :not_started))
+  if line.role == :pause {
+    if open.is_paused { return @outcome.anomalies.push((index, :already_paused)) }
+    open.is_paused = true
+  }
+
+  if line.role == :resume {
+    if not open.is_paused { return @outcome.anomalies.push((index, :not_paused)) }
+    open.is_paused = false
+  }
+
+  open.run.lines.push(index)
+  @heard = now
+  if line.role == :stop { @end_innermost(now, :observed) }
+}
+
+fn Machine.end_all(edit self, at: Int, basis: Basis) {
+  while not @running.is_empty() { @end_innermost(at, basis) }
+}
+
+fn Machine.end_innermost(edit self, at: Int, basis: Basis) {
+  var run = (@running.pop() else panic("nothing is running")).run
+  run.end = (at, basis)
+  run.active_seconds.retain(second => second < at)
+  run.paused_seconds.retain(second => second < at)
+  @outcome.runs.push(run)
+}
