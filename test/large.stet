@@ -1,0 +1,50 @@
+// Pairs a million shuffled events in each of the shapes that could make pairing slow.
+import random
+import spans { Period, Policy, Role }
+
+const size = 1_000_000
+const cycle: [Role; 4] = [:start, :pause, :resume, :stop]
+
+data Line { machine: Int, second: Int, role: Role }
+data Wrong { shape: Text }
+
+fn check(shape: Str, span_count: Int, active_seconds: Int, line_at: fn(Int) -> Line) {
+  var lines = List.filled_by(size, line_at), rng = random.new(1)
+  rng.shuffle(edit lines)
+
+  began = Clock.monotonic()
+  pairing = spans.pair(
+    lines,
+    key: line => line.machine,
+    time: line => Moment.from_seconds(line.second),
+    role: line => line.role,
+    period: Period { from: Moment.epoch(), to: Moment.from_seconds(size) },
+    policy: Policy { second_start: :nest, orphaned_stop: :anomaly, still_open: :until_period_end },
+  )
+
+  Console.print("{shape}: {Clock.monotonic() - began}")
+  is_right = pairing.spans.size == span_count
+    and pairing.anomalies.is_empty()
+    and pairing.spans.sum(span => span.events.size) == size
+    and pairing.spans.sum(span => span.active_time().seconds()) == active_seconds
+  if not is_right { fail Wrong { shape } }
+}
+
+fn main() {
+  check("one key", size / 4, size / 2, i => Line { machine: 0, second: i, role: cycle[i % 4] })
+  check("many keys", size / 4, size / 2, i => Line {
+    machine: i / 4,
+    second: i,
+    role: cycle[i % 4],
+  })
+
+  check("deep nesting", size, size * (size + 1) / 2, i => Line {
+    machine: 0,
+    second: i,
+    role: :start,
+  })
+
+  check("one long span", 1, size / 2, i => {
+    Line { machine: 0, second: i, role: if i == 0 { :start } else { cycle[2 - i % 2] } }
+  })
+}
