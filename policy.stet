@@ -45,3 +45,7 @@ fn runs_out(timeout: Timeout?, from: Moment, limit: Moment) -> Moment? {
   // time.
   if timeout is some(wait) and wait <= limit - from { from + wait } else { none }
 }
+
+pub spec fn Policy.allows_length(self, from: Moment, to: Moment) -> Bool {
+  if @max_length is some(longest) { to - from <= longest } else { true }
+}

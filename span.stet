@@ -42,12 +42,39 @@ pub type Span<K: Owned> {
   // The events that it used, in order of time.
   pub readonly events: List<Event>,
 }
+  claim @start.at <= @end.at
+  claim tiles(@active, @paused, @start.at, @end.at)
+  claim not @events.is_empty() and all_between(@events, @start.at, @end.at)
+  claim is_honest(@start, @events[0], :start)
+  claim is_honest(@end, @events[@events.size - 1], :stop)
 
 pub fn Span.length(self) -> Duration { @end.at - @start.at }
 
-pub fn Span.active_time(self) -> Duration { @active.sum(stretch => stretch.length()) }
+pub fn Span.active_time(self) -> Duration {
+  claim result.micros() == total_micros(@active)
+  claim result + @paused_time() == @length()
 
-pub fn Span.paused_time(self) -> Duration { @paused.sum(stretch => stretch.length()) }
+  total_length(@active)
+}
+
+pub fn Span.paused_time(self) -> Duration {
+  claim result.micros() == total_micros(@paused)
+
+  total_length(@paused)
+}
+
+fn total_length(stretches: [Period]) -> Duration {
+  claim if total_micros(stretches) <= 1 << 60 { result.micros() == total_micros(stretches) }
+
+  var total = 0s
+  for at, stretch in stretches {
+    invariant total.micros() == min(total_micros(stretches[..at]), 1 << 60)
+
+    total += stretch.length()
+  }
+
+  total
+}
 
 // A span whose end isn't known yet.
 pub type OpenSpan {
@@ -59,8 +86,18 @@ pub type OpenSpan {
   since: Moment,
   pub readonly is_paused: Bool = false,
 }
+  claim @start.at <= @since
+  claim tiles(@active, @paused, @start.at, @since)
+  claim every event in @events { @start.at <= event.at and event.role != :stop }
+  claim if @events.is_empty() {
+    not @start.is_observed()
+  } else {
+    is_honest(@start, @events[0], :start)
+  }
 
 pub fn OpenSpan.started_by(event: Event) -> OpenSpan {
+  proved require event.role == :start
+
   OpenSpan { start: Boundary { at: event.at, basis: :observed }, events: [event], since: event.at }
 }
 
@@ -69,28 +106,92 @@ pub fn OpenSpan.presumed(from: Moment, is_paused: Bool) -> OpenSpan {
   OpenSpan { start: Boundary { at: from, basis: :period_edge }, events: [], since: from, is_paused }
 }
 
-pub fn OpenSpan.repeat(edit self, start: Event) { @events.push(start) }
+pub fn OpenSpan.repeat(edit self, start: Event) {
+  proved require start.role == :start and not @events.is_empty() and @is_up_to(start.at)
+
+  @events.push(start)
+}
 
 // Pauses an active span, or resumes a paused one.
 pub fn OpenSpan.toggle(edit self, event: Event) {
+  proved require event.role is :pause | :resume and @is_up_to(event.at)
+
   @finish_stretch(event.at)
   @is_paused = not @is_paused
   @events.push(event)
 }
 
 pub fn OpenSpan.stopped_by<K: Owned>(take self, take key: K, depth: Size, stop: Event) -> Span<K> {
-  @events.push(stop)
-  @ended(key, depth, Boundary { at: stop.at, basis: :observed })
+  proved require stop.role == :stop and @is_up_to(stop.at)
+
+  @finish_stretch(stop.at)
+  end = Boundary { at: stop.at, basis: :observed }
+  Span {
+    key,
+    start: @start,
+    end,
+    depth,
+    active: @active,
+    paused: @paused,
+    events: @events + [stop],
+  }
 }
 
 pub fn OpenSpan.ended<K: Owned>(take self, take key: K, depth: Size, end: Boundary) -> Span<K> {
+  proved require not end.is_observed() and not @events.is_empty() and @is_up_to(end.at)
+
   @finish_stretch(end.at)
   Span { key, start: @start, end, depth, active: @active, paused: @paused, events: @events }
 }
 
 fn OpenSpan.finish_stretch(edit self, at: Moment) {
+  proved require @since <= at
+
   if at == @since { return }
   stretch = Period { from: @since, to: at }
   if @is_paused { @paused.push(stretch) } else { @active.push(stretch) }
   @since = at
+}
+
+// The claims are written in terms of these definitions, which are never compiled.
+
+pub spec fn Span.is_within(self, period: Period) -> Bool {
+  period.from <= @start.at and @end.at <= period.to
+}
+
+// Nothing that the span has recorded is later than `now`.
+pub spec fn OpenSpan.is_up_to(self, now: Moment) -> Bool {
+  @since <= now and every event in @events { event.at <= now }
+}
+
+pub spec fn total_micros(stretches: [Period]) -> Int {
+  claim result >= 0
+
+  stretches.sum(stretch => stretch.to.micros() - stretch.from.micros())
+}
+
+// The stretches add up to the time between `from` and `to`. Each moment of that is in exactly one
+// of them, and no other moment is in any.
+pub spec fn tiles(active: [Period], paused: [Period], from: Moment, to: Moment) -> Bool {
+  total_micros(active) + total_micros(paused) == to.micros() - from.micros() and every now: Moment {
+    covering(active, now) + covering(paused, now) == Int(from <= now < to)
+  }
+}
+
+pub spec fn covering(stretches: [Period], now: Moment) -> Int {
+  stretches.count(stretch => stretch.from <= now < stretch.to)
+}
+
+pub spec fn all_between(events: [Event], from: Moment, to: Moment) -> Bool {
+  every event in events { from <= event.at <= to }
+}
+
+// A boundary is marked as observed exactly if the span's event at that end has the role for it, and
+// then it has that event's time.
+pub spec fn is_honest(boundary: Boundary, event: Event, role: Role) -> Bool {
+  if boundary.basis == :observed {
+    event.role == role and event.at == boundary.at
+  } else {
+    event.role != role
+  }
 }

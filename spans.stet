@@ -36,6 +36,8 @@ pub fn pair<T, K: Key + Copy + Owned>(
   period: Period,
   policy: Policy,
 ) -> Pairing<K> {
+  claim every span in result.spans { period.from <= span.start.at and span.end.at <= period.to }
+
   var by_key = Map<K, List<Event>>()
   for index, event in events {
     by_key.get_or_insert(key(event), []).push(Event { index, at: time(event), role: role(event) })

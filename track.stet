@@ -14,6 +14,12 @@ type Track<K: Key + Copy + Owned> {
   open: List<OpenSpan> = [],
   done: Pairing<K> = Pairing {},
 }
+  claim @period.from <= @last_used <= @period.to
+  claim every span in @open {
+    not span.events.is_empty() and @period.from <= span.start.at and span.is_up_to(@last_used)
+  }
+  claim @open.is_empty() or @policy.allows_length(@open[0].start.at, @last_used)
+  claim every span in @done.spans { span.is_within(@period) }
 
 // Pairs the events of one key. Those that have the same time are taken in the order given.
 pub fn pair_key<K: Key + Copy + Owned>(
@@ -22,13 +28,25 @@ pub fn pair_key<K: Key + Copy + Owned>(
   period: Period,
   policy: Policy,
 ) -> Pairing<K> {
+  claim every span in result.spans { span.is_within(period) }
+
   var track = Track { key, period, policy, last_used: period.from }
-  for event in events.sorted_by(event => event.at) { track.add(event) }
+  in_order = events.sorted_by(event => event.at)
+  for at, event in in_order {
+    invariant track.period == period
+    invariant every later in in_order[at..] { track.last_used <= max(later.at, period.from) }
+
+    track.add(event)
+  }
+
   track.finish()
   track.done
 }
 
 fn Track.add(edit self, event: Event) {
+  proved require @last_used <= max(event.at, @period.from)
+  claim @last_used <= max(event.at, @period.from)
+
   if not (@period.from <= event.at <= @period.to) { return @done.reject(event, :outside_period) }
   if @deadline_before(event.at) is some(at) { @end_open(Boundary { at, basis: :timeout }) }
   match event.role {
@@ -39,6 +57,8 @@ fn Track.add(edit self, event: Event) {
 }
 
 fn Track.start(edit self, event: Event) {
+  proved require event.role == :start and @is_in_time(event.at)
+
   @last_used = event.at
   match @policy.second_start {
     :restart => @end_open(Boundary { at: event.at, basis: :restart })
@@ -50,6 +70,8 @@ fn Track.start(edit self, event: Event) {
 }
 
 fn Track.pause_or_resume(edit self, event: Event) {
+  proved require event.role is :pause | :resume and @is_in_time(event.at)
+
   var span = @take_span_for(event) else return @done.reject(event, :not_started)
   match (event.role, span.is_paused) {
     (:pause, true) => @done.reject(event, :already_paused)
@@ -64,6 +86,8 @@ fn Track.pause_or_resume(edit self, event: Event) {
 }
 
 fn Track.stop(edit self, event: Event) {
+  proved require event.role == :stop and @is_in_time(event.at)
+
   span = @take_span_for(event) else return @done.reject(event, :not_started)
   @done.spans.push(span.stopped_by(@key, @open.size, event))
   @last_used = event.at
@@ -102,6 +126,9 @@ fn Track.finish(edit self) {
 }
 
 fn Track.end_open(edit self, end: Boundary) {
+  proved require not end.is_observed() and (@open.is_empty() or @last_used <= end.at <= @period.to)
+  claim @open.is_empty()
+
   while @open.pop() is some(span) { @done.spans.push(span.ended(@key, @open.size, end)) }
 }
 
@@ -109,4 +136,10 @@ fn Track.reject_open(edit self) {
   while @open.pop() is some(span) {
     for event in span.events { @done.reject(event, :never_stopped) }
   }
+}
+
+// An event at `now` is in the period, follows those before it, and finds no open span overdue.
+spec fn Track.is_in_time(self, now: Moment) -> Bool {
+  @last_used <= now <= @period.to
+    and (@open.is_empty() or @policy.allows_length(@open[0].start.at, now))
 }
