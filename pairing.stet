@@ -15,16 +15,33 @@ pub data Anomaly { event: Event, reason: Reason }
 pub data Pairing<K: Owned> { spans: List<Span<K>> = [], anomalies: List<Anomaly> = [] }
 
 pub fn Pairing.reject(edit self, event: Event, reason: Reason) {
+  claim identical(@spans, old @spans)
+  claim every other: Event { @uses(other) == (old self).uses(other) + Int(other == event) }
+
   @anomalies.push(Anomaly { event, reason })
 }
 
 pub fn Pairing.append(edit self, take other: Pairing<K>) {
+  claim identical(@spans, old @spans + old other.spans)
+  claim @anomalies == old @anomalies + old other.anomalies
+  claim every event: Event {
+    @uses(event) == (old self).uses(event) + (old other).uses(event)
+  }
+
   @spans.append(other.spans)
   @anomalies.append(other.anomalies)
 }
 
 // Puts the spans in order of their starts, and the anomalies in the order of the caller's list.
 pub fn Pairing.sort(edit self) {
+  claim is_permutation(@spans, old @spans) and is_permutation(@anomalies, old @anomalies)
+  claim every event: Event { @uses(event) == (old self).uses(event) }
+
   @spans.sort_by(span => (span.start.at, span.events[0].index))
   @anomalies.sort_by_int(anomaly => anomaly.event.index)
+}
+
+// How many times an event appears, in the spans and the anomalies together.
+pub spec fn Pairing.uses(self, event: Event) -> Int {
+  @spans.sum(span => span.events.count_of(event)) + @anomalies.count(odd => odd.event == event)
 }

@@ -36,15 +36,88 @@ pub fn pair<T, K: Key + Copy + Owned>(
   period: Period,
   policy: Policy,
 ) -> Pairing<K> {
-  claim every span in result.spans { period.from <= span.start.at and span.end.at <= period.to }
-
-  var by_key = Map<K, List<Event>>()
-  for index, event in events {
-    by_key.get_or_insert(key(event), []).push(Event { index, at: time(event), role: role(event) })
+  // Each event appears exactly once, and nothing appears that the caller didn't pass.
+  claim every index, item in events {
+    result.uses(Event { index, at: time(item), role: role(item) }) == 1
   }
 
+  claim every odd in result.anomalies { is_from(odd.event, events, time, role) }
+  claim every span in result.spans {
+    every event in span.events {
+      is_from(event, events, time, role) and key(events[event.index]) == span.key
+    }
+  }
+
+  claim every span in result.spans { period.from <= span.start.at and span.end.at <= period.to }
+
+  by_key = group(events, key, time, role)
   var all = Pairing<K> {}
-  for name, group in by_key { all.append(track.pair_key(name, group, period, policy)) }
+  for name, its_events in by_key {
+    invariant every index, item in events {
+      all.uses(Event { index, at: time(item), role: role(item) }) == Int(not _rest.has(key(item)))
+    }
+
+    invariant every odd in all.anomalies { is_from(odd.event, events, time, role) }
+    invariant every span in all.spans {
+      every event in span.events {
+        is_from(event, events, time, role) and key(events[event.index]) == span.key
+      }
+    }
+
+    all.append(track.pair_key(name, its_events, period, policy))
+  }
+
   all.sort()
   all
+}
+
+fn group<T, K: Key + Copy + Owned>(
+  events: [T],
+  key: pure fn(T) -> K,
+  time: pure fn(T) -> Moment,
+  role: pure fn(T) -> Role,
+) -> Map<K, List<Event>> {
+  claim every index, item in events {
+    result.get(key(item)) is some(list)
+      and list.count_of(Event { index, at: time(item), role: role(item) }) == 1
+  }
+
+  claim every name, list in result {
+    every event in list {
+      is_from(event, events, time, role) and key(events[event.index]) == name
+    }
+  }
+
+  var by_key = Map<K, List<Event>>()
+  for done, next in events {
+    invariant every index, item in events[..done] {
+      by_key.get(key(item)) is some(list)
+        and list.count_of(Event { index, at: time(item), role: role(item) }) == 1
+    }
+
+    invariant every name, list in by_key {
+      every event in list {
+        event.index < done
+          and is_from(event, events, time, role)
+          and key(events[event.index]) == name
+      }
+    }
+
+    by_key.get_or_insert(key(next), [])
+      .push(Event { index: done, at: time(next), role: role(next) })
+  }
+
+  by_key
+}
+
+// The event has the time and the role of the caller's event at its index.
+pub spec fn is_from<T: Exact>(
+  event: Event,
+  events: [T],
+  time: fn(T) -> Moment,
+  role: fn(T) -> Role,
+) -> Bool {
+  event.index < events.size
+    and event.at == time(events[event.index])
+    and event.role == role(events[event.index])
 }

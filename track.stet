@@ -19,7 +19,7 @@ type Track<K: Key + Copy + Owned> {
     not span.events.is_empty() and @period.from <= span.start.at and span.is_up_to(@last_used)
   }
   claim @open.is_empty() or @policy.allows_length(@open[0].start.at, @last_used)
-  claim every span in @done.spans { span.is_within(@period) }
+  claim every span in @done.spans { span.key == @key and span.is_within(@period) }
 
 // Pairs the events of one key. Those that have the same time are taken in the order given.
 pub fn pair_key<K: Key + Copy + Owned>(
@@ -28,12 +28,19 @@ pub fn pair_key<K: Key + Copy + Owned>(
   period: Period,
   policy: Policy,
 ) -> Pairing<K> {
-  claim every span in result.spans { span.is_within(period) }
+  claim every span in result.spans { span.key == key and span.is_within(period) }
+  claim every event: Event { result.uses(event) == events.count_of(event) }
+  claim every span in result.spans {
+    every event in span.events { events.has(event) }
+  }
+
+  claim every odd in result.anomalies { events.has(odd.event) }
 
   var track = Track { key, period, policy, last_used: period.from }
   in_order = events.sorted_by(event => event.at)
   for at, event in in_order {
-    invariant track.period == period
+    invariant track.key == key and track.period == period
+    invariant every other: Event { track.uses(other) == in_order[..at].count_of(other) }
     invariant every later in in_order[at..] { track.last_used <= max(later.at, period.from) }
 
     track.add(event)
@@ -46,6 +53,7 @@ pub fn pair_key<K: Key + Copy + Owned>(
 fn Track.add(edit self, event: Event) {
   proved require @last_used <= max(event.at, @period.from)
   claim @last_used <= max(event.at, @period.from)
+  claim @has_gained(old self, event)
 
   if not (@period.from <= event.at <= @period.to) { return @done.reject(event, :outside_period) }
   if @deadline_before(event.at) is some(at) { @end_open(Boundary { at, basis: :timeout }) }
@@ -58,6 +66,7 @@ fn Track.add(edit self, event: Event) {
 
 fn Track.start(edit self, event: Event) {
   proved require event.role == :start and @is_in_time(event.at)
+  claim @has_gained(old self, event)
 
   @last_used = event.at
   match @policy.second_start {
@@ -71,6 +80,7 @@ fn Track.start(edit self, event: Event) {
 
 fn Track.pause_or_resume(edit self, event: Event) {
   proved require event.role is :pause | :resume and @is_in_time(event.at)
+  claim @has_gained(old self, event)
 
   var span = @take_span_for(event) else return @done.reject(event, :not_started)
   match (event.role, span.is_paused) {
@@ -87,6 +97,7 @@ fn Track.pause_or_resume(edit self, event: Event) {
 
 fn Track.stop(edit self, event: Event) {
   proved require event.role == :stop and @is_in_time(event.at)
+  claim @has_gained(old self, event)
 
   span = @take_span_for(event) else return @done.reject(event, :not_started)
   @done.spans.push(span.stopped_by(@key, @open.size, event))
@@ -117,6 +128,8 @@ fn Track.deadline_before(self, now: Moment) -> Moment? {
 
 // Settles the spans that are still open at the end of the period.
 fn Track.finish(edit self) {
+  claim @open.is_empty() and @has_same_events(old self)
+
   if @deadline() is some(at) { @end_open(Boundary { at, basis: :timeout }) }
   match @policy.still_open {
     :until_period_end => @end_open(Boundary { at: @period.to, basis: :period_edge })
@@ -127,14 +140,29 @@ fn Track.finish(edit self) {
 
 fn Track.end_open(edit self, end: Boundary) {
   proved require not end.is_observed() and (@open.is_empty() or @last_used <= end.at <= @period.to)
-  claim @open.is_empty()
+  claim @open.is_empty() and @has_same_events(old self)
 
-  while @open.pop() is some(span) { @done.spans.push(span.ended(@key, @open.size, end)) }
+  while @open.pop() is some(span) {
+    invariant @has_same_events(old self)
+
+    @done.spans.push(span.ended(@key, @open.size, end))
+  }
 }
 
 fn Track.reject_open(edit self) {
+  claim @open.is_empty() and @has_same_events(old self)
+
   while @open.pop() is some(span) {
-    for event in span.events { @done.reject(event, :never_stopped) }
+    invariant @has_same_events(old self)
+
+    for at, event in span.events {
+      invariant every other: Event {
+        @uses(other) + span.events.count_of(other)
+          == (old self).uses(other) + span.events[..at].count_of(other)
+      }
+
+      @done.reject(event, :never_stopped)
+    }
   }
 }
 
@@ -142,4 +170,17 @@ fn Track.reject_open(edit self) {
 spec fn Track.is_in_time(self, now: Moment) -> Bool {
   @last_used <= now <= @period.to
     and (@open.is_empty() or @policy.allows_length(@open[0].start.at, now))
+}
+
+// How many times an event appears, in the open spans and in what's done.
+spec fn Track.uses(self, event: Event) -> Int {
+  @open.sum(span => span.events.count_of(event)) + @done.uses(event)
+}
+
+spec fn Track.has_same_events(self, before: Track<K>) -> Bool {
+  every event: Event { @uses(event) == before.uses(event) }
+}
+
+spec fn Track.has_gained(self, before: Track<K>, added: Event) -> Bool {
+  every event: Event { @uses(event) == before.uses(event) + Int(event == added) }
 }
