@@ -2,6 +2,8 @@
 
 pub module
 
+must not panic
+
 import ./pairing
 import ./policy
 import ./span
