@@ -1,6 +1,7 @@
 // What pairing returns: the spans, and the events that fit in none of them.
 
-import ./span { Event, Span }
+import ./policy { Policy }
+import ./span { Event, Period, Span }
 
 // Why an event fits nowhere.
 pub type Reason =
@@ -15,7 +16,7 @@ pub data Anomaly { event: Event, reason: Reason }
 pub data Pairing<K: Owned> { spans: List<Span<K>> = [], anomalies: List<Anomaly> = [] }
 
 pub fn Pairing.reject(edit self, event: Event, reason: Reason) {
-  claim identical(@spans, old @spans)
+  claim identical(@spans, old @spans) and @anomalies == old @anomalies + [Anomaly { event, reason }]
   claim every other: Event { @uses(other) == (old self).uses(other) + Int(other == event) }
 
   @anomalies.push(Anomaly { event, reason })
@@ -44,4 +45,17 @@ pub fn Pairing.sort(edit self) {
 // How many times an event appears, in the spans and the anomalies together.
 pub spec fn Pairing.uses(self, event: Event) -> Int {
   @spans.sum(span => span.events.count_of(event)) + @anomalies.count(odd => odd.event == event)
+}
+
+// An event is called outside the period exactly if it is, and a start in the period is an anomaly
+// only if the policy drops open spans. This keeps the other claims from being met by rejecting all.
+pub spec fn Anomaly.is_justified(self, period: Period, policy: Policy) -> Bool {
+  is_inside = period.from <= @event.at <= period.to
+  match @reason {
+    :outside_period => not is_inside
+    :not_started => is_inside and @event.role != :start
+    :already_paused => is_inside and @event.role == :pause
+    :not_paused => is_inside and @event.role == :resume
+    :never_stopped => is_inside and policy.still_open == :anomaly
+  }
 }

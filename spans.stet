@@ -51,6 +51,8 @@ pub fn pair<T, K: Key + Copy + Owned>(
   }
 
   claim every span in result.spans { period.from <= span.start.at and span.end.at <= period.to }
+  claim every odd in result.anomalies { odd.is_justified(period, policy) }
+  claim terminates
 
   by_key = group(events, key, time, role)
   var all = Pairing<K> {}

@@ -20,6 +20,7 @@ type Track<K: Key + Copy + Owned> {
   }
   claim @open.is_empty() or @policy.allows_length(@open[0].start.at, @last_used)
   claim every span in @done.spans { span.key == @key and span.is_within(@period) }
+  claim every odd in @done.anomalies { odd.is_justified(@period, @policy) }
 
 // Pairs the events of one key. Those that have the same time are taken in the order given.
 pub fn pair_key<K: Key + Copy + Owned>(
@@ -34,12 +35,12 @@ pub fn pair_key<K: Key + Copy + Owned>(
     every event in span.events { events.has(event) }
   }
 
-  claim every odd in result.anomalies { events.has(odd.event) }
+  claim every odd in result.anomalies { events.has(odd.event) and odd.is_justified(period, policy) }
 
   var track = Track { key, period, policy, last_used: period.from }
   in_order = events.sorted_by(event => event.at)
   for at, event in in_order {
-    invariant track.key == key and track.period == period
+    invariant track.key == key and track.period == period and track.policy == policy
     invariant every other: Event { track.uses(other) == in_order[..at].count_of(other) }
     invariant every later in in_order[at..] { track.last_used <= max(later.at, period.from) }
 
@@ -150,6 +151,7 @@ fn Track.end_open(edit self, end: Boundary) {
 }
 
 fn Track.reject_open(edit self) {
+  proved require @policy.still_open == :anomaly
   claim @open.is_empty() and @has_same_events(old self)
 
   while @open.pop() is some(span) {
