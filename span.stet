@@ -67,11 +67,7 @@ fn total_length(stretches: [Period]) -> Duration {
   claim if total_micros(stretches) <= 1 << 60 { result.micros() == total_micros(stretches) }
 
   var total = 0s
-  for at, stretch in stretches {
-    invariant total.micros() == min(total_micros(stretches[..at]), 1 << 60)
-
-    total += stretch.length()
-  }
+  for stretch in stretches { total += stretch.length() }
 
   total
 }

@@ -61,7 +61,6 @@ pub fn pair<T, K: Key + Copy + Owned>(
       all.uses(Event { index, at: time(item), role: role(item) }) == Int(not _rest.has(key(item)))
     }
 
-    invariant every odd in all.anomalies { is_from(odd.event, events, time, role) }
     invariant every span in all.spans {
       every event in span.events {
         is_from(event, events, time, role) and key(events[event.index]) == span.key

@@ -40,8 +40,9 @@ pub fn pair_key<K: Key + Copy + Owned>(
   var track = Track { key, period, policy, last_used: period.from }
   in_order = events.sorted_by(event => event.at)
   for at, event in in_order {
-    invariant track.key == key and track.period == period and track.policy == policy
     invariant every other: Event { track.uses(other) == in_order[..at].count_of(other) }
+
+    // The sort is what keeps time from going backward for `add`.
     invariant every later in in_order[at..] { track.last_used <= max(later.at, period.from) }
 
     track.add(event)
