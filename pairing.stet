@@ -38,7 +38,7 @@ pub fn Pairing.sort(edit self) {
   claim is_permutation(@spans, old @spans) and is_permutation(@anomalies, old @anomalies)
   claim every event: Event { @uses(event) == (old self).uses(event) }
 
-  @spans.sort_by(span => (span.start.at, span.events[0].index))
+  @spans.sort_by(span => (span.start.at, span.first_index))
   @anomalies.sort_by_int(anomaly => anomaly.event.index)
 }
 

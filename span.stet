@@ -41,12 +41,16 @@ pub type Span<K: Owned> {
   pub readonly paused: List<Period>,
   // The events that it used, in order of time.
   pub readonly events: List<Event>,
+  // The index of the first of those, which orders spans that start together.
+  internal readonly first_index: Size,
 }
   claim @start.at <= @end.at
   claim tiles(@active, @paused, @start.at, @end.at)
   claim not @events.is_empty() and all_between(@events, @start.at, @end.at)
   claim is_honest(@start, @events[0], :start)
   claim is_honest(@end, @events[@events.size - 1], :stop)
+
+pub Span is Equal
 
 pub fn Span.length(self) -> Duration { @end.at - @start.at }
 
@@ -76,6 +80,7 @@ fn total_length(stretches: [Period]) -> Duration {
 pub type OpenSpan {
   pub readonly start: Boundary,
   pub readonly events: List<Event>,
+  first_index: Size,
   // The finished stretches, which reach up to `since`. The current one began there.
   active: List<Period> = [],
   paused: List<Period> = [],
@@ -94,12 +99,24 @@ pub type OpenSpan {
 pub fn OpenSpan.started_by(event: Event) -> OpenSpan {
   proved require event.role == :start
 
-  OpenSpan { start: Boundary { at: event.at, basis: :observed }, events: [event], since: event.at }
+  OpenSpan {
+    start: Boundary { at: event.at, basis: :observed },
+    events: [event],
+    first_index: event.index,
+    since: event.at,
+  }
 }
 
-// A span that was already open when the period began, at `from`.
-pub fn OpenSpan.presumed(from: Moment, is_paused: Bool) -> OpenSpan {
-  OpenSpan { start: Boundary { at: from, basis: :period_edge }, events: [], since: from, is_paused }
+// A span that was already open when the period began, at `from`. It has yet to use `first`, the
+// event that shows it.
+pub fn OpenSpan.presumed(from: Moment, first: Event) -> OpenSpan {
+  OpenSpan {
+    start: Boundary { at: from, basis: :period_edge },
+    events: [],
+    first_index: first.index,
+    since: from,
+    is_paused: first.role == :resume,
+  }
 }
 
 pub fn OpenSpan.repeat(edit self, start: Event) {
@@ -130,6 +147,7 @@ pub fn OpenSpan.stopped_by<K: Owned>(take self, take key: K, depth: Size, stop: 
     active: @active,
     paused: @paused,
     events: @events + [stop],
+    first_index: @first_index,
   }
 }
 
@@ -137,16 +155,26 @@ pub fn OpenSpan.ended<K: Owned>(take self, take key: K, depth: Size, end: Bounda
   proved require not end.is_observed() and not @events.is_empty() and @is_up_to(end.at)
 
   @finish_stretch(end.at)
-  Span { key, start: @start, end, depth, active: @active, paused: @paused, events: @events }
+  Span {
+    key,
+    start: @start,
+    end,
+    depth,
+    active: @active,
+    paused: @paused,
+    events: @events,
+    first_index: @first_index,
+  }
 }
 
 fn OpenSpan.finish_stretch(edit self, at: Moment) {
   proved require @since <= at
 
-  if at == @since { return }
-  stretch = Period { from: @since, to: at }
-  if @is_paused { @paused.push(stretch) } else { @active.push(stretch) }
-  @since = at
+  if @since < at {
+    stretch = Period { from: @since, to: at }
+    if @is_paused { @paused.push(stretch) } else { @active.push(stretch) }
+    @since = at
+  }
 }
 
 // The claims are written in terms of these definitions, which are never compiled.

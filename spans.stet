@@ -2,6 +2,8 @@
 
 pub module
 
+// Keep each guard provable without the claims. One that needs them passes here, and can still fail
+// the release of a program that imports this package.
 must not panic
 
 import ./pairing

@@ -112,7 +112,7 @@ fn Track.take_span_for(edit self, event: Event) -> OpenSpan? {
   if @open.pop() is some(span) { return span }
   if @policy.orphaned_stop == :anomaly or not @done.spans.is_empty() { return none }
   if @deadline_before(event.at) is not none { return none }
-  OpenSpan.presumed(@period.from, is_paused: event.role == :resume)
+  OpenSpan.presumed(@period.from, event)
 }
 
 // When the open spans time out, or none if that isn't within the period. They all do so together,

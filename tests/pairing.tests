@@ -42,6 +42,11 @@ test "a second start ends the span before it, and that end is inferred" {
     == ["a 10..20(restart) [0]", "a 20..30 [1, 2]"]
 }
 
+test "results can be compared" {
+  expect pair_log("a start 10, a stop 20") == pair_log("a start 10, a stop 20")
+  expect pair_log("a start 10, a stop 20") != pair_log("a start 10, a stop 21")
+}
+
 test "the period includes both of its ends" {
   expect outline(pair_log("a start 0, a stop 100")) == ["a 0..100 [0, 1]"]
   expect outline(pair_lines(parse("a start 5, a stop 5"), period(5, 5))) == ["a 5..5 [0, 1]"]
