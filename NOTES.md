@@ -22,5 +22,5 @@
 - At most one span of a key is presumed, even with nesting, where a second unmatched stop might belong to an outer span. That stop is an anomaly.
 - If an open span is dropped by `still_open: :anomaly`, the spans that stopped inside it are kept, with the depths that they had.
 - An event at the very moment that a timeout runs out is in time. A timeout that runs out exactly at the period's end counts as a timeout.
-- An anomaly changes no span, and so doesn't put off `max_silence`. A repeated start does.
+- A doubled pause or resume changes no span, and so doesn't put off `max_silence`. A repeated start does.
 - No span is presumed from the period's start if it would have timed out before the key's first event.

@@ -1,2 +1,103 @@
 # spans
-Pairs start and stop events by key into spans. SPEC.md has the brief, and NOTES.md the rules.
+Logs say when a machine started, paused, resumed and stopped. This package turns them into how long it ran. It pairs events by key into spans with active stretches, marks each end that it had to infer, and lists the events that fit nowhere.
+
+Add it to a program with `stet add PATH/TO/THIS/FOLDER local/spans`.
+
+```stet
+import local/spans { Period, Policy, Role }
+
+data Line { machine: Text, at: Moment, role: Role }
+
+fn main() {
+  opening = Moment.from_seconds(1_800_000_000)
+  log = [
+    Line { machine: "lathe", at: opening, role: :start },
+    Line { machine: "lathe", at: opening + 20m, role: :pause },
+    Line { machine: "lathe", at: opening + 30m, role: :resume },
+    Line { machine: "kiln", at: opening + 40m, role: :stop },
+  ]
+
+  pairing = spans.pair(
+    log,
+    key: line => line.machine,
+    time: line => line.at,
+    role: line => line.role,
+    period: Period { from: opening, to: opening + 8h },
+    policy: Policy {
+      second_start: :restart,
+      orphaned_stop: :anomaly,
+      still_open: :until_period_end,
+      max_length: 2h,
+    },
+  )
+
+  for span in pairing.spans {
+    ending = if span.end.is_observed() { "stopped" } else { "end inferred: {span.end.basis.name}" }
+    Console.print("{span.key} ran for {span.active_time() / 1m} min ({ending})")
+  }
+
+  for anomaly in pairing.anomalies {
+    Console.print("{log[anomaly.event.index].machine}: {anomaly.reason.name}")
+  }
+}
+```
+```
+lathe ran for 110 min (end inferred: timeout)
+kiln: not_started
+```
+demo/main.stet is a longer example, which reads a log from text.
+
+## What you pass
+- **Events** of any type, in any order. Those of one key that have the same time are taken in the order given.
+- **Three pure functions,** for an event's key, its time and its role, which is `:start`, `:pause`, `:resume` or `:stop`. The key can be anything that a Map's can. Filter out other kinds of event first.
+- **The period** that the log covers, including both ends. Events outside it are anomalies. For times from outside your program, `Period.between(from, to)` returns none if they're backward.
+- **A policy.** Its first three fields have no defaults.
+
+| Field | Choice | What happens |
+|-|-|-|
+| `second_start` | `:restart` | The open span ends there, and a new one begins. |
+| | `:nest` | A new span begins inside the open one, and gets the key's events until it stops. |
+| | `:repeat` | The open span uses the start, and is otherwise unchanged. |
+| `orphaned_stop` | `:anomaly` | A stop, pause or resume with no open span is an anomaly. |
+| | `:from_period_start` | If it's the key's first event in the period, its span has been open since the period began. Otherwise it's an anomaly. |
+| `still_open` | `:until_period_end` | A span that's open at the period's end ends there. |
+| | `:until_last_event` | It ends at the last event that a span of its key used. |
+| | `:anomaly` | There's no span, and its events are anomalies. |
+| `max_length` | a Duration above 0, or none | A span ends this long after its start. |
+| `max_silence` | a Duration above 0, or none | A span ends this long after the last event that a span of its key used. |
+
+A timeout also ends any spans nested in the one that timed out. NOTES.md has the finer rules.
+
+## What you get
+`pairing.spans` is in order of the spans' starts. Each has:
+
+| | |
+|-|-|
+| `key`, `depth` | Its key, and how many spans were open around it. |
+| `start`, `end` | Each has a time `at`, a `basis` and `is_observed()`. The basis is `:observed`, or how it was inferred: `:restart`, `:timeout`, `:period_edge` or `:last_event`. |
+| `active`, `paused` | Its stretches, in order, as Periods. |
+| `length()`, `active_time()`, `paused_time()` | Durations. An outer span's include the time of those nested in it. |
+| `events` | The events that it used. Each has `at`, `role`, and the `index` of your event. |
+
+`pairing.anomalies` is in the order of your list. Each has an `event` and a `reason`: `:outside_period`, `:not_started`, `:already_paused`, `:not_paused` or `:never_stopped`.
+
+Pairing takes O(n log n) time. A million shuffled events took 0.1 to 0.3 seconds in test/large.stet.
+
+## What's proved
+For every log, period and policy:
+- Every event is used by exactly one span or listed once as an anomaly, and nothing else appears in the result.
+- A span's active and paused time add up to its length. Each moment from its start up to its end is in exactly one stretch, and no other moment is in any.
+- An end is marked as observed exactly when the span's last event is a stop, and it then has that stop's time. The same goes for a start and the first event. So an end that was inferred from a timeout or the period's edge is never presented as observed.
+- A span's events all have its key and lie within it, and it lies within the period.
+- An anomaly's reason is `:outside_period` exactly when its event is outside. A start within the period is always used by a span, unless the policy drops open spans.
+- Pairing ends and doesn't panic, provided that your three functions do the same.
+
+The proofs are checked for Int and Text keys. proved.stet states the main ones for one call.
+
+## What's only tested
+- Which span gets an event, and which pauses, resumes and stops are anomalies under each policy.
+- When a timeout runs out, where an inferred end is placed, and which basis it's given.
+- Which stretches are active and which paused, the depths, and the order of the results.
+- That a key's spans overlap only when they're nested.
+
+Examples cover these, and so does a comparison with a separate model that ticks through each second, on generated logs and on every order of five events.
