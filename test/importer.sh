@@ -1,0 +1,78 @@
+#!/bin/sh
+# Releases programs that import this package, as a user would, and checks what they print.
+#
+# The package's own proof can't stand in for this. A guard that needs one of its claims passes
+# there, and can still fail the release of a program that imports it.
+set -eu
+
+package=$PWD
+work=$(mktemp -d)
+trap 'rm -rf "$work"' EXIT
+cd "$work"
+
+stet new app tool empty
+cd app
+stet add "$package" local/spans
+
+# Releases the program in src/main.stet, and compares what it prints with ../expected.
+release_and_run() {
+  stet release --no-tests
+  out/main > ../printed
+  diff ../expected ../printed
+}
+
+# Prints one of the README's fenced blocks, counting from 1.
+readme_block() {
+  awk -v wanted="$1" '/^```/ { fences++; next } fences == 2 * wanted - 1' "$package/README.md"
+}
+
+readme_block 1 > src/main.stet
+readme_block 2 > ../expected
+release_and_run
+
+# This one has keys that are tuples and records, and calls each of the package's functions.
+cat > src/main.stet <<'END'
+import local/spans { Period, Policy, Role }
+
+data Job { host: Text, number: Int }
+data Line { job: Job, at: Moment, role: Role }
+
+fn main() {
+  opening = Moment.epoch()
+  period = Period.between(opening, opening + 1m) else panic("the period is backward")
+  policy = Policy { second_start: :nest, orphaned_stop: :from_period_start, still_open: :anomaly }
+  log = [
+    Line { job: Job { host: "a", number: 1 }, at: opening + 250ms, role: :start },
+    Line { job: Job { host: "a", number: 2 }, at: opening + 500ms, role: :stop },
+    Line { job: Job { host: "a", number: 1 }, at: opening + 1s, role: :pause },
+    Line { job: Job { host: "a", number: 1 }, at: opening + 3s, role: :stop },
+  ]
+
+  by_record = spans.pair(log, line => line.job, line => line.at, line => line.role, period, policy)
+  for span in by_record.spans {
+    Console.print("{span.key.number}: {span.active_time()} + {span.paused_time()} = {span.length()}")
+  }
+
+  by_tuple = spans.pair(
+    log,
+    key: line => (line.job.host, line.job.number),
+    time: line => line.at,
+    role: line => line.role,
+    period: period,
+    policy: policy,
+  )
+
+  for span in by_tuple.spans {
+    Console.print("{span.key.1}: {span.start.is_observed()} {span.active.map(part => part.length())}")
+  }
+}
+END
+
+cat > ../expected <<'END'
+2: 500ms + 0s = 500ms
+1: 750ms + 2s = 2.75s
+2: false [500ms]
+1: true [750ms]
+END
+
+release_and_run
