@@ -1,7 +1,8 @@
 // Many logs under every policy, compared with the model and checked for harm.
 
+import random
 import spans { OrphanedStop, Pairing, Period, Policy, Role, SecondStart, Span, StillOpen }
-import ./helpers { Line, at, pair_lines, period }
+import ./helpers { Line, at, pair_lines }
 import ./model { Outcome, Run }
 
 // The period is from 1 to 12, so some events fall outside it, and many share a time.
@@ -20,17 +21,41 @@ data Choices {
   max_silence: Limit?,
 }
 
+// The model only knows whole seconds. A Scale puts them on another clock, where second 0 is at
+// `origin` and each lasts for `tick`.
+data Scale { origin: Moment, tick: Duration }
+
+const whole_seconds = Scale { origin: at(0), tick: 1s }
+
+type Origin = Moment where at(-500_000_000_000) <= it <= at(500_000_000_000)
+type Tick = Duration where 1us <= it <= 24h
+
 test "generated logs" (entries: List<(Name, Second, Role)>, choices: Choices) {
-  log = entries.map(((name, second, role)) => Line { machine: name.name, at: at(second), role })
-  policy = Policy {
-    second_start: choices.second_start,
-    orphaned_stop: choices.orphaned_stop,
-    still_open: choices.still_open,
-    max_length: choices.max_length.map(seconds => Duration.from_seconds(seconds)),
-    max_silence: choices.max_silence.map(seconds => Duration.from_seconds(seconds)),
+  check(log_of(entries), choices.policy())
+}
+
+test "generated logs, at any time and to the microsecond" (
+  entries: List<(Name, Second, Role)>,
+  choices: Choices,
+  origin: Origin,
+  tick: Tick,
+) {
+  check(log_of(entries), choices.policy(), Scale { origin, tick })
+}
+
+// These are long, since a sort that isn't stable often keeps the order of a short list.
+test "hundreds of events of a key at the same time" (seed: u32, choices: Choices) {
+  var rng = random.new(seed), log = List<Line>()
+  moments = List.filled_by(1 + rng.below(4), _ => at(rng.below(14)))
+  for _ in 0..400 {
+    log.push(Line {
+      machine: if rng.below(8) == 0 { "b" } else { "a" },
+      at: moments[rng.below(moments.size)],
+      role: Role.all[rng.below(4)],
+    })
   }
 
-  check(log, policy)
+  check(log, choices.policy(), Scale { origin: at(1_800_000_000) - 700ms, tick: 125ms })
 }
 
 test "every order of five events of one key" {
@@ -52,9 +77,23 @@ test "every order of five events of one key" {
   }
 }
 
-fn check(log: [Line], policy: Policy) {
-  pairing = pair_lines(log, period(from, to), policy)
-  expect outcome(pairing) == model.pair(log, from, to, policy)
+fn log_of(entries: [(Name, Second, Role)]) -> List<Line> {
+  entries.map(((name, second, role)) => Line { machine: name.name, at: at(second), role })
+}
+
+fn Choices.policy(self) -> Policy {
+  Policy {
+    second_start: @second_start,
+    orphaned_stop: @orphaned_stop,
+    still_open: @still_open,
+    max_length: @max_length.map(seconds => Duration.from_seconds(seconds)),
+    max_silence: @max_silence.map(seconds => Duration.from_seconds(seconds)),
+  }
+}
+
+fn check(log: [Line], policy: Policy, scale: Scale = whole_seconds) {
+  pairing = scale.pair(log, policy)
+  expect scale.outcome(pairing) == model.pair(log, from, to, policy)
 
   for i, earlier in pairing.spans {
     for later in pairing.spans[i + 1..] {
@@ -63,7 +102,7 @@ fn check(log: [Line], policy: Policy) {
       expect later.depth > earlier.depth and later.end.at <= earlier.end.at
     }
 
-    if policy.max_length is some(limit) { expect earlier.length() <= limit }
+    if policy.max_length is some(limit) { expect earlier.length() <= scale.duration(limit) }
   }
 
   // An anomaly changes no span. The events of a dropped span stay, since others may be nested in
@@ -75,30 +114,56 @@ fn check(log: [Line], policy: Policy) {
     }
   }
 
-  expect pair_lines(rest, period(from, to), policy).spans.map(shape) == pairing.spans.map(shape)
+  expect scale.pair(rest, policy).spans.map(span => scale.shape(span))
+    == pairing.spans.map(span => scale.shape(span))
 }
 
-fn shape(span: Span<Text>) -> Run { Run { ..as_run(span), lines: [] } }
+// Pairs a log that's in the model's seconds, after moving it and the timeouts to this scale.
+fn Scale.pair(self, log: [Line], policy: Policy) -> Pairing<Text> {
+  pair_lines(
+    log.map(line => Line { ..line, at: @moment(line.at.seconds()) }),
+    Period { from: @moment(from), to: @moment(to) },
+    Policy {
+      ..policy,
+      max_length: policy.max_length.map(limit => @duration(limit)),
+      max_silence: policy.max_silence.map(limit => @duration(limit)),
+    },
+  )
+}
 
-fn outcome(pairing: Pairing<Text>) -> Outcome {
+fn Scale.moment(self, second: Int) -> Moment { @origin + @tick * second }
+
+fn Scale.duration(self, seconds: Duration) -> Duration { @tick * seconds.seconds() }
+
+// The model's second for a time in the result, which has to be exactly on a tick.
+fn Scale.second(self, moment: Moment) -> Int {
+  second = (moment - @origin) / @tick
+  expect @moment(second) == moment
+  second
+}
+
+fn Scale.shape(self, span: Span<Text>) -> Run { Run { ..@run(span), lines: [] } }
+
+fn Scale.outcome(self, pairing: Pairing<Text>) -> Outcome {
   Outcome {
-    runs: pairing.spans.map(as_run),
+    runs: pairing.spans.map(span => @run(span)),
     anomalies: pairing.anomalies.map(odd => (Int(odd.event.index), odd.reason)),
   }
 }
 
-fn as_run(span: Span<Text>) -> Run {
+fn Scale.run(self, span: Span<Text>) -> Run {
   Run {
     machine: span.key,
-    start: (span.start.at.seconds(), span.start.basis),
-    end: (span.end.at.seconds(), span.end.basis),
+    start: (@second(span.start.at), span.start.basis),
+    end: (@second(span.end.at), span.end.basis),
     depth: span.depth,
     lines: span.events.map(event => Int(event.index)),
-    active_seconds: span.active.flat_map(seconds_in),
-    paused_seconds: span.paused.flat_map(seconds_in),
+    active_seconds: span.active.flat_map(stretch => @seconds_in(stretch)),
+    paused_seconds: span.paused.flat_map(stretch => @seconds_in(stretch)),
   }
 }
 
-fn seconds_in(stretch: Period) -> List<Int> {
-  List.filled_by(stretch.length().seconds(), i => stretch.from.seconds() + i)
+fn Scale.seconds_in(self, stretch: Period) -> List<Int> {
+  first = @second(stretch.from)
+  List.filled_by(@second(stretch.to) - first, i => first + i)
 }

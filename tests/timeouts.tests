@@ -1,5 +1,5 @@
 import spans { Period, Policy }
-import ./helpers { Line, outline, pair_lines, pair_log, period, usual }
+import ./helpers { Line, at, outline, pair_lines, pair_log, period, usual }
 
 const short = Policy { ..usual, max_length: 20s }
 const quiet = Policy { ..usual, max_silence: 10s }
@@ -71,4 +71,19 @@ test "lengths are exact, and no timeout is made up, at the ends of time" {
 
   late = pair_lines([Line { machine: "a", at: last - 1s, role: :start }], all_time, short).spans[0]
   expect late.end.basis == :period_edge and late.length() == 1s
+}
+
+test "a microsecond decides whether a stop is in time" {
+  limit = 1500ms
+  policy = each(Policy { ..usual, max_length: limit }, Policy { ..usual, max_silence: limit })
+  late = each(0us, 1us)
+  began = at(10) + 999_999us
+  log = [
+    Line { machine: "a", at: began, role: :start },
+    Line { machine: "a", at: began + limit + late, role: :stop },
+  ]
+
+  [span] = pair_lines(log, period(0, 100), policy).spans else panic("not one span")
+  expect span.end.at == began + limit and span.active_time() == limit
+  expect span.end.basis == if late == 0us { :observed } else { :timeout }
 }
