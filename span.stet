@@ -49,6 +49,14 @@ pub type Span<K: Owned> {
   claim not @events.is_empty() and all_between(@events, @start.at, @end.at)
   claim is_honest(@start, @events[0], :start)
   claim is_honest(@end, @events[@events.size - 1], :stop)
+  // It's paused from each pause to the next resume, and active for the rest of its time.
+  claim every now: Moment {
+    covering(@paused, now) == Int(@start.at <= now < @end.at and is_paused_at(@events, now))
+  }
+  claim every now: Moment {
+    covering(@active, now) == Int(@start.at <= now < @end.at and not is_paused_at(@events, now))
+  }
+  claim are_in_order(@active, @end.at) and are_in_order(@paused, @end.at)
 
 pub Span is Equal
 
@@ -95,6 +103,20 @@ pub type OpenSpan {
   } else {
     is_honest(@start, @events[0], :start)
   }
+  claim are_in_order(@active, @since) and are_in_order(@paused, @since)
+  claim if @events.is_empty() {
+    every now: Moment {
+      covering(@paused, now) == Int(@is_paused and @start.at <= now < @since)
+    }
+  } else {
+    every now: Moment {
+      if now < @since {
+        covering(@paused, now) == Int(@start.at <= now and is_paused_at(@events, now))
+      } else {
+        is_paused_at(@events, now) == @is_paused
+      }
+    }
+  }
 
 pub fn OpenSpan.started_by(event: Event) -> OpenSpan {
   proved require event.role == :start
@@ -127,7 +149,8 @@ pub fn OpenSpan.repeat(edit self, start: Event) {
 
 // Pauses an active span, or resumes a paused one.
 pub fn OpenSpan.toggle(edit self, event: Event) {
-  proved require event.role is :pause | :resume and @is_up_to(event.at)
+  proved require event.role == if @is_paused { :resume } else { :pause }
+  proved require @is_up_to(event.at)
 
   @finish_stretch(event.at)
   @is_paused = not @is_paused
@@ -136,6 +159,7 @@ pub fn OpenSpan.toggle(edit self, event: Event) {
 
 pub fn OpenSpan.stopped_by<K: Owned>(take self, take key: K, depth: Size, stop: Event) -> Span<K> {
   proved require stop.role == :stop and @is_up_to(stop.at)
+  proved require not (@events.is_empty() and @is_paused)
 
   @finish_stretch(stop.at)
   end = Boundary { at: stop.at, basis: :observed }
@@ -204,6 +228,24 @@ pub spec fn tiles(active: [Period], paused: [Period], from: Moment, to: Moment) 
 
 pub spec fn covering(stretches: [Period], now: Moment) -> Int {
   stretches.count(stretch => stretch.from <= now < stretch.to)
+}
+
+// The latest pause or resume by `now` decides. Until there's one, a span is active, unless the
+// first that's seen of it is a resume.
+pub spec fn is_paused_at(events: [Event], now: Moment) -> Bool {
+  if events.last_where(event => event.at <= now and event.role is :pause | :resume)
+      is some(latest) {
+    latest.role == :pause
+  } else {
+    events.first()?.role == :resume
+  }
+}
+
+// None is empty, and each ends by the time that the next begins. The last ends by `to`.
+pub spec fn are_in_order(stretches: [Period], to: Moment) -> Bool {
+  every j, stretch in stretches {
+    stretch.from < stretch.to <= to and every i in 0..j { stretches[i].to <= stretch.from }
+  }
 }
 
 pub spec fn all_between(events: [Event], from: Moment, to: Moment) -> Bool {
