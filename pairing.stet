@@ -37,6 +37,7 @@ pub fn Pairing.append(edit self, take other: Pairing<K>) {
 pub fn Pairing.sort(edit self) {
   claim is_permutation(@spans, old @spans) and is_permutation(@anomalies, old @anomalies)
   claim every event: Event { @uses(event) == (old self).uses(event) }
+  claim @is_sorted()
 
   @spans.sort_by(span => (span.start.at, span.first_index))
   @anomalies.sort_by_int(anomaly => anomaly.event.index)
@@ -45,6 +46,16 @@ pub fn Pairing.sort(edit self) {
 // How many times an event appears, in the spans and the anomalies together.
 pub spec fn Pairing.uses(self, event: Event) -> Int {
   @spans.sum(span => span.events.count_of(event)) + @anomalies.count(odd => odd.event == event)
+}
+
+// The spans are in order of their starts, and the anomalies in the order of the caller's list.
+pub spec fn Pairing.is_sorted(self) -> Bool {
+  (every j, span in @spans {
+    every i in 0..j { @spans[i].start.at <= span.start.at }
+  })
+    and every j, odd in @anomalies {
+      every i in 0..j { @anomalies[i].event.index <= odd.event.index }
+    }
 }
 
 // An event is called outside the period exactly if it is, and a start in the period is an anomaly

@@ -203,6 +203,17 @@ fn OpenSpan.finish_stretch(edit self, at: Moment) {
 
 // The claims are written in terms of these definitions, which are never compiled.
 
+// The order in which a key's events are taken: by time, and then as they were given.
+pub spec fn Event.precedes(self, other: Event) -> Bool {
+  @at < other.at or (@at == other.at and @index < other.index)
+}
+
+pub spec fn are_in_sequence(events: [Event]) -> Bool {
+  every j, event in events {
+    every i in 0..j { events[i].precedes(event) }
+  }
+}
+
 pub spec fn Span.is_within(self, period: Period) -> Bool {
   period.from <= @start.at and @end.at <= period.to
 }

@@ -8,7 +8,7 @@ must not panic
 
 import ./pairing
 import ./policy
-import ./span
+import ./span { are_in_sequence }
 import ./track
 
 pub type Period = span.Period
@@ -54,6 +54,8 @@ pub fn pair<T, K: Key + Copy + Owned>(
 
   claim every span in result.spans { period.from <= span.start.at and span.end.at <= period.to }
   claim every odd in result.anomalies { odd.is_justified(period, policy) }
+  claim every span in result.spans { are_in_sequence(span.events) }
+  claim result.is_sorted()
   claim terminates
 
   by_key = group(events, key, time, role)
@@ -92,6 +94,8 @@ fn group<T, K: Key + Copy + Owned>(
       is_from(event, events, time, role) and key(events[event.index]) == name
     }
   }
+
+  claim every _, list in result { track.are_as_given(list) }
 
   var by_key = Map<K, List<Event>>()
   for done, next in events {

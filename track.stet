@@ -1,8 +1,10 @@
 // Follows one key through its events, in order of time.
 
+part proofs/track
+
 import ./pairing { Pairing }
 import ./policy { Policy }
-import ./span { Boundary, Event, OpenSpan, Period }
+import ./span { Boundary, Event, OpenSpan, Period, Span, are_in_sequence }
 
 type Track<K: Key + Copy + Owned> {
   key: K,
@@ -36,6 +38,9 @@ pub fn pair_key<K: Key + Copy + Owned>(
   }
 
   claim every odd in result.anomalies { events.has(odd.event) and odd.is_justified(period, policy) }
+  claim if are_as_given(events) {
+    every span in result.spans { are_in_sequence(span.events) }
+  }
 
   var track = Track { key, period, policy, last_used: period.from }
   in_order = events.sorted_by(event => event.at)
@@ -44,6 +49,9 @@ pub fn pair_key<K: Key + Copy + Owned>(
 
     // The sort is what keeps time from going backward for `add`.
     invariant every later in in_order[at..] { track.last_used <= max(later.at, period.from) }
+    invariant if are_as_given(events) {
+      track.is_sound() and every later in in_order[at..] { track.is_before(later) }
+    }
 
     track.add(event)
   }
@@ -56,6 +64,7 @@ fn Track.add(edit self, event: Event) {
   proved require @last_used <= max(event.at, @period.from)
   claim @last_used <= max(event.at, @period.from)
   claim @has_gained(old self, event)
+  claim @stays_sound(old self, event)
 
   if not (@period.from <= event.at <= @period.to) { return @done.reject(event, :outside_period) }
   if @deadline_before(event.at) is some(at) { @end_open(Boundary { at, basis: :timeout }) }
@@ -69,6 +78,7 @@ fn Track.add(edit self, event: Event) {
 fn Track.start(edit self, event: Event) {
   proved require event.role == :start and @is_in_time(event.at)
   claim @has_gained(old self, event)
+  claim @stays_sound(old self, event)
 
   @last_used = event.at
   match @policy.second_start {
@@ -83,6 +93,7 @@ fn Track.start(edit self, event: Event) {
 fn Track.pause_or_resume(edit self, event: Event) {
   proved require event.role is :pause | :resume and @is_in_time(event.at)
   claim @has_gained(old self, event)
+  claim @stays_sound(old self, event)
 
   var span = @take_span_for(event) else return @done.reject(event, :not_started)
   match (event.role, span.is_paused) {
@@ -100,6 +111,7 @@ fn Track.pause_or_resume(edit self, event: Event) {
 fn Track.stop(edit self, event: Event) {
   proved require event.role == :stop and @is_in_time(event.at)
   claim @has_gained(old self, event)
+  claim @stays_sound(old self, event)
 
   span = @take_span_for(event) else return @done.reject(event, :not_started)
   @done.spans.push(span.stopped_by(@key, @open.size, event))
@@ -131,6 +143,7 @@ fn Track.deadline_before(self, now: Moment) -> Moment? {
 // Settles the spans that are still open at the end of the period.
 fn Track.finish(edit self) {
   claim @open.is_empty() and @has_same_events(old self)
+  claim if (old self).is_sound() { @has_sound_result() }
 
   if @deadline() is some(at) { @end_open(Boundary { at, basis: :timeout }) }
   match @policy.still_open {
@@ -143,9 +156,11 @@ fn Track.finish(edit self) {
 fn Track.end_open(edit self, end: Boundary) {
   proved require not end.is_observed() and (@open.is_empty() or @last_used <= end.at <= @period.to)
   claim @open.is_empty() and @has_same_events(old self)
+  claim @has_ended_spans(old self, end)
 
   while @open.pop() is some(span) {
     invariant @has_same_events(old self)
+    invariant @has_ended_spans(old self, end)
 
     @done.spans.push(span.ended(@key, @open.size, end))
   }
@@ -166,6 +181,12 @@ fn Track.reject_open(edit self) {
 
       @done.reject(event, :never_stopped)
     }
+  }
+}
+
+pub spec fn are_as_given(events: [Event]) -> Bool {
+  every j, event in events {
+    every i in 0..j { events[i].index < event.index }
   }
 }
 

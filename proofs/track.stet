@@ -1,0 +1,57 @@
+// What a track has to keep true from one event to the next, for its result to follow the rules.
+//
+// These aren't claims on the type, since each program that imports the package has to prove those
+// again when it's released.
+part of track
+
+spec fn Track.is_sound(self) -> Bool {
+  (every span in @open { are_in_sequence(span.events) }) and @has_sound_result()
+}
+
+spec fn Track.has_sound_result(self) -> Bool {
+  every span in @done.spans { are_in_sequence(span.events) }
+}
+
+// The innermost of the open spans have been ended at `end`, and nothing else has changed.
+spec fn Track.has_ended_spans(self, before: Track<K>, end: Boundary) -> Bool {
+  @open.size <= before.open.size
+    and identical(@open, before.open[..@open.size])
+    and @done.anomalies == before.done.anomalies
+    and (every span in before.done.spans {
+      any kept in @done.spans { identical(kept, span) }
+    })
+    and (every span in @done.spans {
+      (any was in before.done.spans { identical(was, span) }) or is_end_of(span, before.open, end)
+    })
+    and every depth in @open.size..before.open.size {
+      any span in @done.spans { span.depth == depth and is_end_of(span, before.open, end) }
+    }
+}
+
+spec fn is_end_of<K: Owned>(span: Span<K>, open: [OpenSpan], end: Boundary) -> Bool {
+  span.depth < open.size
+    and span.start == open[span.depth].start
+    and span.events == open[span.depth].events
+    and span.end == end
+}
+
+// All that the track has recorded comes before this event.
+spec fn Track.is_before(self, next: Event) -> Bool {
+  (every span in @open {
+    every event in span.events { event.precedes(next) }
+  })
+    and every span in @done.spans {
+      every event in span.events { event.precedes(next) }
+    }
+}
+
+// If the track was ready for the event that it has taken, it's now ready for any later one.
+spec fn Track.stays_sound(self, before: Track<K>, taken: Event) -> Bool {
+  if before.is_sound() and before.is_before(taken) {
+    @is_sound() and every later: Event {
+      if taken.precedes(later) { @is_before(later) }
+    }
+  } else {
+    true
+  }
+}
