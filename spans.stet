@@ -8,6 +8,7 @@ must not panic
 
 import ./pairing
 import ./policy
+import ./rules
 import ./span { are_in_sequence }
 import ./track
 
@@ -55,6 +56,7 @@ pub fn pair<T, K: Key + Copy + Owned>(
   claim every span in result.spans { period.from <= span.start.at and span.end.at <= period.to }
   claim every odd in result.anomalies { odd.is_justified(period, policy) }
   claim every span in result.spans { are_in_sequence(span.events) }
+  claim rules.overlap_only_by_nesting(result.spans, policy)
   claim result.is_sorted()
   claim terminates
 
@@ -70,6 +72,9 @@ pub fn pair<T, K: Key + Copy + Owned>(
         is_from(event, events, time, role) and key(events[event.index]) == span.key
       }
     }
+
+    invariant every span in all.spans { not _rest.has(span.key) }
+    invariant rules.overlap_only_by_nesting(all.spans, policy)
 
     all.append(track.pair_key(name, its_events, period, policy))
   }

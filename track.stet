@@ -4,6 +4,7 @@ part proofs/track
 
 import ./pairing { Pairing }
 import ./policy { Policy }
+import ./rules
 import ./span { Boundary, Event, OpenSpan, Period, Span, are_in_sequence }
 
 type Track<K: Key + Copy + Owned> {
@@ -21,6 +22,7 @@ type Track<K: Key + Copy + Owned> {
     not span.events.is_empty() and @period.from <= span.start.at and span.is_up_to(@last_used)
   }
   claim @open.is_empty() or @policy.allows_length(@open[0].start.at, @last_used)
+  claim @open.size <= 1 or @policy.second_start == :nest
   claim every span in @done.spans { span.key == @key and span.is_within(@period) }
   claim every odd in @done.anomalies { odd.is_justified(@period, @policy) }
 
@@ -41,6 +43,8 @@ pub fn pair_key<K: Key + Copy + Owned>(
   claim if are_as_given(events) {
     every span in result.spans { are_in_sequence(span.events) }
   }
+
+  claim if are_as_given(events) { rules.overlap_only_by_nesting(result.spans, policy) }
 
   var track = Track { key, period, policy, last_used: period.from }
   in_order = events.sorted_by(event => event.at)

@@ -4,12 +4,26 @@
 // again when it's released.
 part of track
 
-spec fn Track.is_sound(self) -> Bool {
-  (every span in @open { are_in_sequence(span.events) }) and @has_sound_result()
-}
+spec fn Track.is_sound(self) -> Bool { @has_sound_result() and @is_well_nested() }
 
 spec fn Track.has_sound_result(self) -> Bool {
-  every span in @done.spans { are_in_sequence(span.events) }
+  rules.overlap_only_by_nesting(@done.spans, @policy)
+    and every span in @done.spans { are_in_sequence(span.events) }
+}
+
+// Each open span began inside those around it, and each finished one is before it or inside it.
+spec fn Track.is_well_nested(self) -> Bool {
+  every depth, open in @open {
+    are_in_sequence(open.events)
+      and (every outer in 0..depth { @open[outer].start.at <= open.start.at })
+      and every span in @done.spans {
+        span.end.at <= open.start.at
+          or (@policy.second_start == :nest
+            and span.depth > depth
+            and open.start.at <= span.start.at
+            and span.end.at <= @last_used)
+      }
+  }
 }
 
 // The innermost of the open spans have been ended at `end`, and nothing else has changed.
@@ -41,7 +55,7 @@ spec fn Track.is_before(self, next: Event) -> Bool {
     every event in span.events { event.precedes(next) }
   })
     and every span in @done.spans {
-      every event in span.events { event.precedes(next) }
+      span.end.at <= next.at and every event in span.events { event.precedes(next) }
     }
 }
 
