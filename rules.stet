@@ -2,7 +2,7 @@
 // are written in these terms, and none of this is compiled.
 
 import ./policy { Policy }
-import ./span { Span }
+import ./span { Boundary, Event, Period, Span }
 
 // A key's spans overlap only if nesting was asked for, and then the deeper lies within the other.
 pub spec fn overlap_only_by_nesting<K: Owned>(spans: [Span<K>], policy: Policy) -> Bool {
@@ -20,4 +20,42 @@ pub spec fn overlap_only_by_nesting<K: Owned>(spans: [Span<K>], policy: Policy) 
 
 pub spec fn is_nested<K: Owned>(inner: Span<K>, outer: Span<K>) -> Bool {
   inner.depth > outer.depth and outer.start.at <= inner.start.at and inner.end.at <= outer.end.at
+}
+
+// A span is only what the policy asked for.
+pub spec fn fits_policy<K: Owned>(span: Span<K>, period: Period, policy: Policy) -> Bool {
+  policy.allows_length(span.start.at, span.end.at)
+    and (span.depth == 0 or policy.second_start == :nest)
+    and began_by_policy(span.start, span.events, period, policy)
+    and ended_by_policy(span.end, period, policy)
+}
+
+// A start is only ever inferred at the period's start, and a span only uses a second one as a
+// repeat.
+pub spec fn began_by_policy(
+  start: Boundary,
+  events: [Event],
+  period: Period,
+  policy: Policy,
+) -> Bool {
+  presumed = Boundary { at: period.from, basis: :period_edge }
+  (start.basis == :observed or (start == presumed and policy.orphaned_stop == :from_period_start))
+    and every i in 1..events.size { events[i].role != :start or policy.second_start == :repeat }
+}
+
+pub spec fn ended_by_policy(end: Boundary, period: Period, policy: Policy) -> Bool {
+  match end.basis {
+    :observed => true
+    :restart => policy.second_start == :restart
+    :timeout => policy.max_length is not none or policy.max_silence is not none
+    :period_edge => policy.still_open == :until_period_end and end.at == period.to
+    :last_event => policy.still_open == :until_last_event
+  }
+}
+
+// The event is a start that comes after all of the span's own, at the very time that it ends.
+pub spec fn is_restarted_by<K: Owned>(span: Span<K>, start: Event) -> Bool {
+  start.role == :start
+    and start.at == span.end.at
+    and every event in span.events { event.precedes(start) }
 }

@@ -57,6 +57,11 @@ pub fn pair<T, K: Key + Copy + Owned>(
   claim every odd in result.anomalies { odd.is_justified(period, policy) }
   claim every span in result.spans { are_in_sequence(span.events) }
   claim rules.overlap_only_by_nesting(result.spans, policy)
+  claim every span in result.spans { rules.fits_policy(span, period, policy) }
+  claim every span in result.spans {
+    if span.end.basis == :restart { is_restarted_in(span, events, key, time, role) }
+  }
+
   claim result.is_sorted()
   claim terminates
 
@@ -74,6 +79,10 @@ pub fn pair<T, K: Key + Copy + Owned>(
     }
 
     invariant every span in all.spans { not _rest.has(span.key) }
+    invariant every span in all.spans {
+      if span.end.basis == :restart { is_restarted_in(span, events, key, time, role) }
+    }
+
     invariant rules.overlap_only_by_nesting(all.spans, policy)
 
     all.append(track.pair_key(name, its_events, period, policy))
@@ -122,6 +131,21 @@ fn group<T, K: Key + Copy + Owned>(
   }
 
   by_key
+}
+
+// The caller's events have a start of the span's key that ends it.
+pub spec fn is_restarted_in<T: Exact, K: Owned>(
+  span: Span<K>,
+  events: [T],
+  key: fn(T) -> K,
+  time: fn(T) -> Moment,
+  role: fn(T) -> Role,
+) -> Bool {
+  any start: Event {
+    is_from(start, events, time, role)
+      and identical(key(events[start.index]), span.key)
+      and rules.is_restarted_by(span, start)
+  }
 }
 
 // The event has the time and the role of the caller's event at its index.

@@ -22,7 +22,12 @@ type Track<K: Key + Copy + Owned> {
     not span.events.is_empty() and @period.from <= span.start.at and span.is_up_to(@last_used)
   }
   claim @open.is_empty() or @policy.allows_length(@open[0].start.at, @last_used)
+  claim every span in @open { @open[0].start.at <= span.start.at }
   claim @open.size <= 1 or @policy.second_start == :nest
+  claim every span in @open {
+    rules.began_by_policy(span.start, span.events, @period, @policy)
+  }
+  claim every span in @done.spans { rules.fits_policy(span, @period, @policy) }
   claim every span in @done.spans { span.key == @key and span.is_within(@period) }
   claim every odd in @done.anomalies { odd.is_justified(@period, @policy) }
 
@@ -45,6 +50,12 @@ pub fn pair_key<K: Key + Copy + Owned>(
   }
 
   claim if are_as_given(events) { rules.overlap_only_by_nesting(result.spans, policy) }
+  claim every span in result.spans { rules.fits_policy(span, period, policy) }
+  claim every span in result.spans {
+    if are_as_given(events) and span.end.basis == :restart {
+      any start in events { rules.is_restarted_by(span, start) }
+    }
+  }
 
   var track = Track { key, period, policy, last_used: period.from }
   in_order = events.sorted_by(event => event.at)
@@ -159,6 +170,8 @@ fn Track.finish(edit self) {
 
 fn Track.end_open(edit self, end: Boundary) {
   proved require not end.is_observed() and (@open.is_empty() or @last_used <= end.at <= @period.to)
+  proved require rules.ended_by_policy(end, @period, @policy)
+  proved require @open.is_empty() or @policy.allows_length(@open[0].start.at, end.at)
   claim @open.is_empty() and @has_same_events(old self)
   claim @has_ended_spans(old self, end)
 

@@ -8,7 +8,16 @@ spec fn Track.is_sound(self) -> Bool { @has_sound_result() and @is_well_nested()
 
 spec fn Track.has_sound_result(self) -> Bool {
   rules.overlap_only_by_nesting(@done.spans, @policy)
+    and @has_each_restart()
     and every span in @done.spans { are_in_sequence(span.events) }
+}
+
+spec fn Track.has_each_restart(self) -> Bool {
+  every span in @done.spans {
+    if span.end.basis == :restart {
+      any start: Event { @uses(start) > 0 and rules.is_restarted_by(span, start) }
+    }
+  }
 }
 
 // Each open span began inside those around it, and each finished one is before it or inside it.
