@@ -49,3 +49,7 @@ fn runs_out(timeout: Timeout?, from: Moment, limit: Moment) -> Moment? {
 pub spec fn Policy.allows_length(self, from: Moment, to: Moment) -> Bool {
   if @max_length is some(longest) { to - from <= longest } else { true }
 }
+
+pub spec fn Policy.allows_silence(self, from: Moment, to: Moment) -> Bool {
+  if @max_silence is some(longest) { to - from <= longest } else { true }
+}

@@ -59,3 +59,23 @@ pub spec fn is_restarted_by<K: Owned>(span: Span<K>, start: Event) -> Bool {
     and start.at == span.end.at
     and every event in span.events { event.precedes(start) }
 }
+
+// No moment of a span is more than `max_silence` after its start or an event that a span of its key
+// used.
+pub spec fn keeps_to_max_silence<K: Owned>(
+  span: Span<K>,
+  spans: [Span<K>],
+  policy: Policy,
+) -> Bool {
+  every now: Moment {
+    if span.start.at < now <= span.end.at and not policy.allows_silence(span.start.at, now) {
+      any other in spans {
+        identical(other.key, span.key) and has_recent_event(other.events, now, policy)
+      }
+    }
+  }
+}
+
+pub spec fn has_recent_event(events: [Event], now: Moment, policy: Policy) -> Bool {
+  any event in events { event.at < now and policy.allows_silence(event.at, now) }
+}

@@ -16,6 +16,8 @@ type Track<K: Key + Copy + Owned> {
   // The outermost is first. There's at most one unless spans are nested.
   open: List<OpenSpan> = [],
   done: Pairing<K> = Pairing {},
+  // All of the key's events, including those still to come.
+  log: ProofOnly<List<Event>>,
 }
   claim @period.from <= @last_used <= @period.to
   claim every span in @open {
@@ -57,7 +59,11 @@ pub fn pair_key<K: Key + Copy + Owned>(
     }
   }
 
-  var track = Track { key, period, policy, last_used: period.from }
+  claim every span in result.spans {
+    if are_as_given(events) { rules.keeps_to_max_silence(span, result.spans, policy) }
+  }
+
+  var track = Track { key, period, policy, last_used: period.from, log: proof_only(events) }
   in_order = events.sorted_by(event => event.at)
   for at, event in in_order {
     invariant every other: Event { track.uses(other) == in_order[..at].count_of(other) }
@@ -95,10 +101,10 @@ fn Track.start(edit self, event: Event) {
   claim @has_gained(old self, event)
   claim @stays_sound(old self, event)
 
+  if @policy.second_start == :restart { @end_open(Boundary { at: event.at, basis: :restart }) }
   @last_used = event.at
   match @policy.second_start {
-    :restart => @end_open(Boundary { at: event.at, basis: :restart })
-    :nest => {}
+    :restart | :nest => {}
     :repeat => if edit @open.last() is some(span) { return span.repeat(event) }
   }
 
@@ -173,7 +179,10 @@ fn Track.end_open(edit self, end: Boundary) {
   proved require rules.ended_by_policy(end, @period, @policy)
   proved require @open.is_empty() or @policy.allows_length(@open[0].start.at, end.at)
   claim @open.is_empty() and @has_same_events(old self)
-  claim @has_ended_spans(old self, end)
+  claim if (old self).is_sound() and (old self).may_end(end) { @is_sound() }
+  claim every next: Event {
+    if (old self).is_before(next) and end.at <= next.at { @is_before(next) }
+  }
 
   while @open.pop() is some(span) {
     invariant @has_same_events(old self)
@@ -181,6 +190,8 @@ fn Track.end_open(edit self, end: Boundary) {
 
     @done.spans.push(span.ended(@key, @open.size, end))
   }
+
+  proof ending_keeps_sound(old self, self, end)
 }
 
 fn Track.reject_open(edit self) {
@@ -211,6 +222,7 @@ pub spec fn are_as_given(events: [Event]) -> Bool {
 spec fn Track.is_in_time(self, now: Moment) -> Bool {
   @last_used <= now <= @period.to
     and (@open.is_empty() or @policy.allows_length(@open[0].start.at, now))
+    and (@open.is_empty() or @policy.allows_silence(@last_used, now))
 }
 
 // How many times an event appears, in the open spans and in what's done.

@@ -4,18 +4,21 @@
 // again when it's released.
 part of track
 
-spec fn Track.is_sound(self) -> Bool { @has_sound_result() and @is_well_nested() }
+spec fn Track.is_sound(self) -> Bool {
+  @has_sound_result() and @is_well_nested() and @knows_last_used() and @has_not_been_silent()
+}
 
 spec fn Track.has_sound_result(self) -> Bool {
   rules.overlap_only_by_nesting(@done.spans, @policy)
     and @has_each_restart()
+    and (every span in @done.spans { rules.keeps_to_max_silence(span, @done.spans, @policy) })
     and every span in @done.spans { are_in_sequence(span.events) }
 }
 
 spec fn Track.has_each_restart(self) -> Bool {
   every span in @done.spans {
     if span.end.basis == :restart {
-      any start: Event { @uses(start) > 0 and rules.is_restarted_by(span, start) }
+      any start in @log { rules.is_restarted_by(span, start) }
     }
   }
 }
@@ -35,9 +38,37 @@ spec fn Track.is_well_nested(self) -> Bool {
   }
 }
 
+// `last_used` is the time of an event, which is in the innermost open span or in a finished one.
+spec fn Track.knows_last_used(self) -> Bool {
+  if @open.last() is some(innermost) {
+    has_event_at(innermost.events, @last_used)
+      or any span in @done.spans { has_event_at(span.events, @last_used) }
+  } else {
+    not @done.spans.is_empty() or @last_used == @period.from
+  }
+}
+
+spec fn has_event_at(events: [Event], at: Moment) -> Bool {
+  any event in events { event.at == at }
+}
+
+// Each open span has kept to `max_silence` so far, by events that will be in the result if it is.
+spec fn Track.has_not_been_silent(self) -> Bool {
+  every depth, open in @open {
+    every now: Moment {
+      if open.start.at < now <= @last_used and not @policy.allows_silence(open.start.at, now) {
+        (any inner in depth..@open.size {
+          rules.has_recent_event(@open[inner].events, now, @policy)
+        }) or any span in @done.spans { rules.has_recent_event(span.events, now, @policy) }
+      }
+    }
+  }
+}
+
 // The innermost of the open spans have been ended at `end`, and nothing else has changed.
 spec fn Track.has_ended_spans(self, before: Track<K>, end: Boundary) -> Bool {
-  @open.size <= before.open.size
+  identical(self, Track { ..before, open: @open, done: @done })
+    and @open.size <= before.open.size
     and identical(@open, before.open[..@open.size])
     and @done.anomalies == before.done.anomalies
     and (every span in before.done.spans {
@@ -70,11 +101,30 @@ spec fn Track.is_before(self, next: Event) -> Bool {
 
 // If the track was ready for the event that it has taken, it's now ready for any later one.
 spec fn Track.stays_sound(self, before: Track<K>, taken: Event) -> Bool {
-  if before.is_sound() and before.is_before(taken) {
+  if before.is_sound() and before.is_before(taken) and before.log.has(taken) {
     @is_sound() and every later: Event {
       if taken.precedes(later) { @is_before(later) }
     }
   } else {
     true
   }
+}
+
+// The log and the policy give a reason for the open spans to end here.
+spec fn Track.may_end(self, end: Boundary) -> Bool {
+  @open.is_empty()
+    or (@last_used <= end.at
+      and @policy.allows_silence(@last_used, end.at)
+      and (end.basis != :restart or any start in @log {
+        start.role == :start and start.at == end.at and @is_before(start)
+      }))
+}
+
+proof fn ending_keeps_sound<K: Key + Copy + Owned>(
+  before: Track<K>,
+  after: Track<K>,
+  end: Boundary,
+) {
+  require after.open.is_empty() and after.has_ended_spans(before, end)
+  claim if before.is_sound() and before.may_end(end) { after.is_sound() }
 }
