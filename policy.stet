@@ -53,3 +53,9 @@ pub spec fn Policy.allows_length(self, from: Moment, to: Moment) -> Bool {
 pub spec fn Policy.allows_silence(self, from: Moment, to: Moment) -> Bool {
   if @max_silence is some(longest) { to - from <= longest } else { true }
 }
+
+// Neither timeout has run out by `now`.
+pub spec fn Policy.is_running_at(self, started: Moment, last_used: Moment, now: Moment) -> Bool {
+  (if @max_length is some(longest) { now - started < longest } else { true })
+    and if @max_silence is some(longest) { now - last_used < longest } else { true }
+}

@@ -1,6 +1,8 @@
 // The rules that relate a span to the policy and to the rest of the result. The claims on `pair`
 // are written in these terms, and none of this is compiled.
 
+part proofs/rules
+
 import ./policy { Policy }
 import ./span { Boundary, Event, Period, Span }
 
@@ -60,6 +62,16 @@ pub spec fn is_restarted_by<K: Owned>(span: Span<K>, start: Event) -> Bool {
     and every event in span.events { event.precedes(start) }
 }
 
+pub spec fn is_well_timed<K: Owned>(
+  span: Span<K>,
+  spans: [Span<K>],
+  period: Period,
+  policy: Policy,
+) -> Bool {
+  opaque
+  keeps_to_max_silence(span, spans, policy) and has_explained_end(span, spans, period, policy)
+}
+
 // No moment of a span is more than `max_silence` after its start or an event that a span of its key
 // used.
 pub spec fn keeps_to_max_silence<K: Owned>(
@@ -78,4 +90,56 @@ pub spec fn keeps_to_max_silence<K: Owned>(
 
 pub spec fn has_recent_event(events: [Event], now: Moment, policy: Policy) -> Bool {
   any event in events { event.at < now and policy.allows_silence(event.at, now) }
+}
+
+// An end that was inferred is where its basis says. `is_restarted_by` covers a restart.
+pub spec fn has_explained_end<K: Owned>(
+  span: Span<K>,
+  spans: [Span<K>],
+  period: Period,
+  policy: Policy,
+) -> Bool {
+  match span.end.basis {
+    :observed | :restart => true
+    :timeout => has_run_too_long(span, spans, policy) or any heard: Moment {
+      is_last_heard(span.key, spans, heard, span.end.at)
+        and policy.max_silence == span.end.at - heard
+    }
+    :period_edge | :last_event => any heard: Moment {
+      is_last_heard(span.key, spans, heard, period.to)
+        and policy.is_running_at(span.start.at, heard, period.to)
+        and span.end.at == if span.end.basis == :last_event { heard } else { period.to }
+    }
+  }
+}
+
+// The span ends exactly `max_length` after its own start, or that of a span around it.
+pub spec fn has_run_too_long<K: Owned>(span: Span<K>, spans: [Span<K>], policy: Policy) -> Bool {
+  policy.max_length == span.end.at - span.start.at or any outer in spans {
+    identical(outer.key, span.key)
+      and is_nested(span, outer)
+      and outer.end == span.end
+      and policy.max_length == outer.end.at - outer.start.at
+  }
+}
+
+// A span of the key used an event at `heard`, and none used a later one up to `until`.
+pub spec fn is_last_heard<K: Owned>(
+  key: K,
+  spans: [Span<K>],
+  heard: Moment,
+  until: Moment,
+) -> Bool {
+  (any span in spans {
+    identical(span.key, key) and has_event_at(span.events, heard)
+  })
+    and every span in spans {
+      if identical(span.key, key) {
+        every event in span.events { not (heard < event.at <= until) }
+      }
+    }
+}
+
+pub spec fn has_event_at(events: [Event], at: Moment) -> Bool {
+  any event in events { event.at == at }
 }

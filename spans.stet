@@ -58,7 +58,7 @@ pub fn pair<T, K: Key + Copy + Owned>(
   claim every span in result.spans { are_in_sequence(span.events) }
   claim rules.overlap_only_by_nesting(result.spans, policy)
   claim every span in result.spans { rules.fits_policy(span, period, policy) }
-  claim every span in result.spans { rules.keeps_to_max_silence(span, result.spans, policy) }
+  claim every span in result.spans { rules.is_well_timed(span, result.spans, period, policy) }
   claim every span in result.spans {
     if span.end.basis == :restart { is_restarted_in(span, events, key, time, role) }
   }
@@ -84,13 +84,17 @@ pub fn pair<T, K: Key + Copy + Owned>(
       if span.end.basis == :restart { is_restarted_in(span, events, key, time, role) }
     }
 
-    invariant every span in all.spans { rules.keeps_to_max_silence(span, all.spans, policy) }
+    invariant every span in all.spans { rules.is_well_timed(span, all.spans, period, policy) }
     invariant rules.overlap_only_by_nesting(all.spans, policy)
 
-    all.append(track.pair_key(name, its_events, period, policy))
+    paired = track.pair_key(name, its_events, period, policy)
+    proof rules.joining_keeps_timing(all.spans, paired.spans, period, policy)
+    all.append(paired)
   }
 
+  spec unsorted = all.spans
   all.sort()
+  proof rules.sorting_keeps_timing(unsorted, all.spans, period, policy)
   all
 }
 

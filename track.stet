@@ -60,7 +60,7 @@ pub fn pair_key<K: Key + Copy + Owned>(
   }
 
   claim every span in result.spans {
-    if are_as_given(events) { rules.keeps_to_max_silence(span, result.spans, policy) }
+    if are_as_given(events) { rules.is_well_timed(span, result.spans, period, policy) }
   }
 
   var track = Track { key, period, policy, last_used: period.from, log: proof_only(events) }
@@ -181,7 +181,7 @@ fn Track.end_open(edit self, end: Boundary) {
   claim @open.is_empty() and @has_same_events(old self)
   claim if (old self).is_sound() and (old self).may_end(end) { @is_sound() }
   claim every next: Event {
-    if (old self).is_before(next) and end.at <= next.at { @is_before(next) }
+    if (old self).is_before(next) and is_over_by(end, next.at) { @is_before(next) }
   }
 
   while @open.pop() is some(span) {

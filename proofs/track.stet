@@ -11,7 +11,7 @@ spec fn Track.is_sound(self) -> Bool {
 spec fn Track.has_sound_result(self) -> Bool {
   rules.overlap_only_by_nesting(@done.spans, @policy)
     and @has_each_restart()
-    and (every span in @done.spans { rules.keeps_to_max_silence(span, @done.spans, @policy) })
+    and (every span in @done.spans { rules.is_well_timed(span, @done.spans, @period, @policy) })
     and every span in @done.spans { are_in_sequence(span.events) }
 }
 
@@ -29,8 +29,9 @@ spec fn Track.is_well_nested(self) -> Bool {
     are_in_sequence(open.events)
       and (every outer in 0..depth { @open[outer].start.at <= open.start.at })
       and every span in @done.spans {
-        span.end.at <= open.start.at
+        is_over_by(span.end, open.start.at)
           or (@policy.second_start == :nest
+            and span.end.is_observed()
             and span.depth > depth
             and open.start.at <= span.start.at
             and span.end.at <= @last_used)
@@ -40,16 +41,15 @@ spec fn Track.is_well_nested(self) -> Bool {
 
 // `last_used` is the time of an event, which is in the innermost open span or in a finished one.
 spec fn Track.knows_last_used(self) -> Bool {
-  if @open.last() is some(innermost) {
-    has_event_at(innermost.events, @last_used)
-      or any span in @done.spans { has_event_at(span.events, @last_used) }
-  } else {
-    not @done.spans.is_empty() or @last_used == @period.from
-  }
-}
-
-spec fn has_event_at(events: [Event], at: Moment) -> Bool {
-  any event in events { event.at == at }
+  (every span in @done.spans {
+    every event in span.events { event.at <= @last_used }
+  })
+    and if @open.last() is some(innermost) {
+      rules.has_event_at(innermost.events, @last_used)
+        or any span in @done.spans { rules.has_event_at(span.events, @last_used) }
+    } else {
+      not @done.spans.is_empty() or @last_used == @period.from
+    }
 }
 
 // Each open span has kept to `max_silence` so far, by events that will be in the result if it is.
@@ -89,13 +89,23 @@ spec fn is_end_of<K: Owned>(span: Span<K>, open: [OpenSpan], end: Boundary) -> B
     and span.end == end
 }
 
+// An event at `now` is too late for a span that has this end. A timeout still takes one at its very
+// moment, and a span that was open at the period's end takes any.
+spec fn is_over_by(end: Boundary, now: Moment) -> Bool {
+  match end.basis {
+    :observed | :restart => end.at <= now
+    :timeout => end.at < now
+    :period_edge | :last_event => false
+  }
+}
+
 // All that the track has recorded comes before this event.
 spec fn Track.is_before(self, next: Event) -> Bool {
   (every span in @open {
     every event in span.events { event.precedes(next) }
   })
     and every span in @done.spans {
-      span.end.at <= next.at and every event in span.events { event.precedes(next) }
+      is_over_by(span.end, next.at) and every event in span.events { event.precedes(next) }
     }
 }
 
@@ -113,11 +123,16 @@ spec fn Track.stays_sound(self, before: Track<K>, taken: Event) -> Bool {
 // The log and the policy give a reason for the open spans to end here.
 spec fn Track.may_end(self, end: Boundary) -> Bool {
   @open.is_empty()
-    or (@last_used <= end.at
-      and @policy.allows_silence(@last_used, end.at)
-      and (end.basis != :restart or any start in @log {
+    or (@last_used <= end.at and @policy.allows_silence(@last_used, end.at) and match end.basis {
+      :observed => false
+      :restart => any start in @log {
         start.role == :start and start.at == end.at and @is_before(start)
-      }))
+      }
+      :timeout => @policy.max_length == end.at - @open[0].start.at
+        or @policy.max_silence == end.at - @last_used
+      :period_edge | :last_event => @policy.is_running_at(@open[0].start.at, @last_used, @period.to)
+        and end.at == if end.basis == :last_event { @last_used } else { @period.to }
+    })
 }
 
 proof fn ending_keeps_sound<K: Key + Copy + Owned>(
@@ -127,4 +142,36 @@ proof fn ending_keeps_sound<K: Key + Copy + Owned>(
 ) {
   require after.open.is_empty() and after.has_ended_spans(before, end)
   claim if before.is_sound() and before.may_end(end) { after.is_sound() }
+
+  if before.is_sound() and before.may_end(end) {
+    unfold before.is_sound()
+    prove every span in before.done.spans {
+      rules.is_well_timed(span, after.done.spans, after.period, after.policy)
+    } by {
+      rules.timing_is_kept(span, before.done.spans, after.done.spans, after.period, after.policy)
+    }
+
+    prove every span in after.done.spans {
+      if is_end_of(span, before.open, end) {
+        rules.keeps_to_max_silence(span, after.done.spans, after.policy)
+      }
+    }
+
+    if not before.open.is_empty() {
+      prove rules.is_last_heard(after.key, after.done.spans, before.last_used, end.at)
+      prove rules.is_last_heard(after.key, after.done.spans, before.last_used, after.period.to)
+    }
+
+    prove every span in after.done.spans {
+      if is_end_of(span, before.open, end) {
+        rules.has_explained_end(span, after.done.spans, after.period, after.policy)
+      }
+    }
+
+    prove every span in after.done.spans {
+      rules.is_well_timed(span, after.done.spans, after.period, after.policy)
+    }
+
+    prove after.has_sound_result()
+  }
 }

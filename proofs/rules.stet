@@ -1,0 +1,80 @@
+// What the rules say about a span stays true as the list around it grows or is sorted.
+part of rules
+
+// `after` has all of the spans in `before`. Any others are of other keys, or are too late to matter
+// to this one.
+pub spec fn adds_only_later<K: Owned>(span: Span<K>, before: [Span<K>], after: [Span<K>]) -> Bool {
+  (every was in before {
+    any kept in after { identical(kept, was) }
+  })
+    and every other in after {
+      (any was in before { identical(was, other) })
+        or not identical(other.key, span.key)
+        or span.end.basis is :observed | :restart
+        or (span.end.basis == :timeout and span.end.at < other.start.at)
+    }
+}
+
+pub proof fn timing_is_kept<K: Owned>(
+  span: Span<K>,
+  before: [Span<K>],
+  after: [Span<K>],
+  period: Period,
+  policy: Policy,
+) {
+  about is_well_timed(span, before, period, policy), is_well_timed(span, after, period, policy)
+
+  require is_well_timed(span, before, period, policy), adds_only_later(span, before, after)
+
+  claim is_well_timed(span, after, period, policy)
+
+  if span.end.basis != :observed and span.end.basis != :restart {
+    until = if span.end.basis == :timeout { span.end.at } else { period.to }
+    prove every heard: Moment {
+      if is_last_heard(span.key, before, heard, until) {
+        is_last_heard(span.key, after, heard, until)
+      }
+    }
+  }
+}
+
+pub spec fn are_well_timed<K: Owned>(spans: [Span<K>], period: Period, policy: Policy) -> Bool {
+  every span in spans { is_well_timed(span, spans, period, policy) }
+}
+
+pub proof fn joining_keeps_timing<K: Owned>(
+  a: [Span<K>],
+  b: [Span<K>],
+  period: Period,
+  policy: Policy,
+) {
+  require are_well_timed(a, period, policy), are_well_timed(b, period, policy)
+  require every x in a {
+    every y in b { not identical(x.key, y.key) }
+  }
+
+  claim are_well_timed(a + b, period, policy)
+
+  prove every span in a { is_well_timed(span, a + b, period, policy) } by {
+    timing_is_kept(span, a, a + b, period, policy)
+  }
+
+  prove every span in b { is_well_timed(span, a + b, period, policy) } by {
+    timing_is_kept(span, b, a + b, period, policy)
+  }
+}
+
+pub proof fn sorting_keeps_timing<K: Owned>(
+  before: [Span<K>],
+  after: [Span<K>],
+  period: Period,
+  policy: Policy,
+) {
+  require are_well_timed(before, period, policy), is_permutation(after, before)
+  claim are_well_timed(after, period, policy)
+
+  permutation_has_same_items(after, before)
+  prove every span in before { is_well_timed(span, after, period, policy) } by {
+    timing_is_kept(span, before, after, period, policy)
+  }
+}
