@@ -3,6 +3,7 @@
 
 part proofs/rules
 
+import ./pairing { Anomaly }
 import ./policy { Policy }
 import ./span { Boundary, Event, Period, Span }
 
@@ -142,4 +143,67 @@ pub spec fn is_last_heard<K: Owned>(
 
 pub spec fn has_event_at(events: [Event], at: Moment) -> Bool {
   any event in events { event.at == at }
+}
+
+// The span had begun and not yet ended when this event of its key came. `log` has the key's events.
+pub spec fn was_open_for<K: Owned>(span: Span<K>, event: Event, log: [Event]) -> Bool {
+  had_begun(span.start, span.events, event) and not had_ended(span, event, log)
+}
+
+pub spec fn had_begun(start: Boundary, events: [Event], event: Event) -> Bool {
+  not start.is_observed() or (events.first() is some(first) and first.precedes(event))
+}
+
+// A timeout still takes an event at its very moment.
+pub spec fn had_ended<K: Owned>(span: Span<K>, event: Event, log: [Event]) -> Bool {
+  match span.end.basis {
+    :observed => every own in span.events { not event.precedes(own) }
+    :restart => any start in log { is_restarted_by(span, start) and not event.precedes(start) }
+    :timeout => span.end.at < event.at
+    :period_edge | :last_event => false
+  }
+}
+
+// No span of the anomaly's key could have used it.
+pub spec fn is_rightly_rejected<K: Owned>(
+  odd: Anomaly,
+  key: K,
+  spans: [Span<K>],
+  log: [Event],
+  period: Period,
+  policy: Policy,
+) -> Bool {
+  opaque
+  is_in_no_span = every span in spans {
+    not (identical(span.key, key) and was_open_for(span, odd.event, log))
+  }
+
+  match odd.reason {
+    :outside_period | :already_paused | :not_paused => true
+    :not_started => is_in_no_span and not shows_presumed_span(odd.event, key, spans, period, policy)
+    :never_stopped => is_in_no_span and odd.event.role != :stop
+  }
+}
+
+// The policy presumes spans, no span of the key came earlier, and no timeout has run out.
+pub spec fn shows_presumed_span<K: Owned>(
+  event: Event,
+  key: K,
+  spans: [Span<K>],
+  period: Period,
+  policy: Policy,
+) -> Bool {
+  policy.orphaned_stop == :from_period_start
+    and policy.allows_length(period.from, event.at)
+    and policy.allows_silence(period.from, event.at)
+    and every span in spans {
+      not (identical(span.key, key) and span.events[0].precedes(event))
+    }
+}
+
+// A span that's dropped was open to the period's end, so no later event of its key lacks a start.
+pub spec fn are_consistent(earlier: Anomaly, later: Anomaly) -> Bool {
+  not (earlier.reason == :never_stopped
+    and later.reason == :not_started
+    and earlier.event.precedes(later.event))
 }

@@ -41,6 +41,8 @@ pub fn pair<T, K: Key + Copy + Owned>(
   period: Period,
   policy: Policy,
 ) -> Pairing<K> {
+  spec logs = group(events, key, time, role)
+
   // Each event appears exactly once, and nothing appears that the caller didn't pass.
   claim every index, item in events {
     result.uses(Event { index, at: time(item), role: role(item) }) == 1
@@ -60,7 +62,17 @@ pub fn pair<T, K: Key + Copy + Owned>(
   claim every span in result.spans { rules.fits_policy(span, period, policy) }
   claim every span in result.spans { rules.is_well_timed(span, result.spans, period, policy) }
   claim every span in result.spans {
-    if span.end.basis == :restart { is_restarted_in(span, events, key, time, role) }
+    if span.end.basis == :restart {
+      any start in (logs.get(span.key) else []) { rules.is_restarted_by(span, start) }
+    }
+  }
+
+  claim every odd in result.anomalies {
+    name = key(events[odd.event.index])
+    rules.is_rightly_rejected(odd, name, result.spans, (logs.get(name) else []), period, policy)
+      and every later in result.anomalies {
+        key(events[later.event.index]) != name or rules.are_consistent(odd, later)
+      }
   }
 
   claim result.is_sorted()
@@ -81,10 +93,31 @@ pub fn pair<T, K: Key + Copy + Owned>(
 
     invariant every span in all.spans { not _rest.has(span.key) }
     invariant every span in all.spans {
-      if span.end.basis == :restart { is_restarted_in(span, events, key, time, role) }
+      if span.end.basis == :restart {
+        any start in (logs.get(span.key) else []) { rules.is_restarted_by(span, start) }
+      }
     }
 
     invariant every span in all.spans { rules.is_well_timed(span, all.spans, period, policy) }
+    invariant every odd in all.anomalies {
+      is_from(odd.event, events, time, role) and not _rest.has(key(events[odd.event.index]))
+    }
+
+    invariant every odd in all.anomalies {
+      its_key = key(events[odd.event.index])
+      rules.is_rightly_rejected(
+        odd,
+        its_key,
+        all.spans,
+        (logs.get(its_key) else []),
+        period,
+        policy,
+      )
+        and every later in all.anomalies {
+          key(events[later.event.index]) != its_key or rules.are_consistent(odd, later)
+        }
+    }
+
     invariant rules.overlap_only_by_nesting(all.spans, policy)
 
     paired = track.pair_key(name, its_events, period, policy)
@@ -137,21 +170,6 @@ fn group<T, K: Key + Copy + Owned>(
   }
 
   by_key
-}
-
-// The caller's events have a start of the span's key that ends it.
-pub spec fn is_restarted_in<T: Exact, K: Owned>(
-  span: Span<K>,
-  events: [T],
-  key: fn(T) -> K,
-  time: fn(T) -> Moment,
-  role: fn(T) -> Role,
-) -> Bool {
-  any start: Event {
-    is_from(start, events, time, role)
-      and identical(key(events[start.index]), span.key)
-      and rules.is_restarted_by(span, start)
-  }
 }
 
 // The event has the time and the role of the caller's event at its index.

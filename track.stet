@@ -63,6 +63,13 @@ pub fn pair_key<K: Key + Copy + Owned>(
     if are_as_given(events) { rules.is_well_timed(span, result.spans, period, policy) }
   }
 
+  claim every odd in result.anomalies {
+    if are_as_given(events) {
+      rules.is_rightly_rejected(odd, key, result.spans, events, period, policy)
+        and every later in result.anomalies { rules.are_consistent(odd, later) }
+    }
+  }
+
   var track = Track { key, period, policy, last_used: period.from, log: proof_only(events) }
   in_order = events.sorted_by(event => event.at)
   for at, event in in_order {
@@ -181,7 +188,7 @@ fn Track.end_open(edit self, end: Boundary) {
   claim @open.is_empty() and @has_same_events(old self)
   claim if (old self).is_sound() and (old self).may_end(end) { @is_sound() }
   claim every next: Event {
-    if (old self).is_before(next) and is_over_by(end, next.at) { @is_before(next) }
+    if (old self).is_before(next) and (old self).ends_before(end, next) { @is_before(next) }
   }
 
   while @open.pop() is some(span) {
@@ -197,9 +204,13 @@ fn Track.end_open(edit self, end: Boundary) {
 fn Track.reject_open(edit self) {
   proved require @policy.still_open == :anomaly
   claim @open.is_empty() and @has_same_events(old self)
+  claim if (old self).is_sound() { @has_sound_result() }
 
   while @open.pop() is some(span) {
     invariant @has_same_events(old self)
+    invariant @has_dropped_spans(old self)
+      and @open.size <= old @open.size
+      and identical(@open, (old @open)[..@open.size])
 
     for at, event in span.events {
       invariant every other: Event {
@@ -207,9 +218,13 @@ fn Track.reject_open(edit self) {
           == (old self).uses(other) + span.events[..at].count_of(other)
       }
 
+      invariant @has_dropped_spans(old self)
+
       @done.reject(event, :never_stopped)
     }
   }
+
+  proof dropping_keeps_sound(old self, self)
 }
 
 pub spec fn are_as_given(events: [Event]) -> Bool {

@@ -78,3 +78,30 @@ pub proof fn sorting_keeps_timing<K: Owned>(
     timing_is_kept(span, before, after, period, policy)
   }
 }
+
+// Each span of this key that's in `a` is in `b` too.
+pub spec fn has_spans_of<K: Owned>(key: K, a: [Span<K>], b: [Span<K>]) -> Bool {
+  every span in a {
+    if identical(span.key, key) {
+      any kept in b { identical(kept, span) }
+    }
+  }
+}
+
+pub proof fn rejection_is_kept<K: Owned>(
+  odd: Anomaly,
+  key: K,
+  before: [Span<K>],
+  after: [Span<K>],
+  log: [Event],
+  period: Period,
+  policy: Policy,
+) {
+  about is_rightly_rejected(odd, key, before, log, period, policy),
+    is_rightly_rejected(odd, key, after, log, period, policy)
+
+  require is_rightly_rejected(odd, key, before, log, period, policy)
+  require has_spans_of(key, before, after), has_spans_of(key, after, before)
+
+  claim is_rightly_rejected(odd, key, after, log, period, policy)
+}

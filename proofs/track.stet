@@ -5,12 +5,20 @@
 part of track
 
 spec fn Track.is_sound(self) -> Bool {
-  @has_sound_result() and @is_well_nested() and @knows_last_used() and @has_not_been_silent()
+  @has_sound_result()
+    and @is_well_nested()
+    and @knows_last_used()
+    and @has_not_been_silent()
+    and @has_placed_events()
 }
 
 spec fn Track.has_sound_result(self) -> Bool {
   rules.overlap_only_by_nesting(@done.spans, @policy)
     and @has_each_restart()
+    and (every odd in @done.anomalies {
+      rules.is_rightly_rejected(odd, @key, @done.spans, @log, @period, @policy)
+        and every later in @done.anomalies { rules.are_consistent(odd, later) }
+    })
     and (every span in @done.spans { rules.is_well_timed(span, @done.spans, @period, @policy) })
     and every span in @done.spans { are_in_sequence(span.events) }
 }
@@ -104,8 +112,11 @@ spec fn Track.is_before(self, next: Event) -> Bool {
   (every span in @open {
     every event in span.events { event.precedes(next) }
   })
+    and (every odd in @done.anomalies { odd.event.precedes(next) })
     and every span in @done.spans {
-      is_over_by(span.end, next.at) and every event in span.events { event.precedes(next) }
+      rules.had_ended(span, next, @log)
+        and is_over_by(span.end, next.at)
+        and every event in span.events { event.precedes(next) }
     }
 }
 
@@ -118,6 +129,13 @@ spec fn Track.stays_sound(self, before: Track<K>, taken: Event) -> Bool {
   } else {
     true
   }
+}
+
+// The open spans will be over by the time of `next`, if they're given this end.
+spec fn Track.ends_before(self, end: Boundary, next: Event) -> Bool {
+  end.basis != :observed
+    and is_over_by(end, next.at)
+    and (end.basis != :restart or (next.role == :start and next.at == end.at and @log.has(next)))
 }
 
 // The log and the policy give a reason for the open spans to end here.
@@ -174,4 +192,35 @@ proof fn ending_keeps_sound<K: Key + Copy + Owned>(
 
     prove after.has_sound_result()
   }
+}
+
+// The events that were rejected stay outside the open spans, and those that the open spans have
+// stay outside the finished ones.
+spec fn Track.has_placed_events(self) -> Bool {
+  (every odd in @done.anomalies { odd.reason != :never_stopped }) and every depth, open in @open {
+    (every odd in @done.anomalies {
+      odd.reason != :not_started or not rules.had_begun(open.start, open.events, odd.event)
+    })
+      and every event in open.events {
+        (every span in @done.spans { not rules.was_open_for(span, event, @log) })
+          and every inner in depth + 1..@open.size {
+            not rules.had_begun(@open[inner].start, @open[inner].events, event)
+          }
+      }
+  }
+}
+
+// The events of some open spans have been rejected, and nothing else has changed.
+spec fn Track.has_dropped_spans(self, before: Track<K>) -> Bool {
+  identical(self, Track { ..before, open: @open, done: @done })
+    and identical(@done.spans, before.done.spans)
+    and every odd in @done.anomalies {
+      before.done.anomalies.has(odd)
+        or (odd.reason == :never_stopped and any open in before.open { open.events.has(odd.event) })
+    }
+}
+
+proof fn dropping_keeps_sound<K: Key + Copy + Owned>(before: Track<K>, after: Track<K>) {
+  require after.has_dropped_spans(before)
+  claim if before.is_sound() { after.has_sound_result() }
 }
