@@ -5,7 +5,7 @@ part proofs/rules
 
 import ./pairing { Anomaly }
 import ./policy { Policy }
-import ./span { Boundary, Event, Period, Span }
+import ./span { Boundary, Event, OpenSpan, Period, Span, is_paused_at }
 
 // A key's spans overlap only if nesting was asked for, and then the deeper lies within the other.
 pub spec fn overlap_only_by_nesting<K: Owned>(spans: [Span<K>], policy: Policy) -> Bool {
@@ -179,7 +179,13 @@ pub spec fn is_rightly_rejected<K: Owned>(
   }
 
   match odd.reason {
-    :outside_period | :already_paused | :not_paused => true
+    :outside_period => true
+    :already_paused | :not_paused => every span in spans {
+      if identical(span.key, key) and was_open_for(span, odd.event, log) {
+        changes_nothing(odd, span.events)
+          or was_any_open(key, spans, span.depth + 1, odd.event, log)
+      }
+    }
     :not_started => is_in_no_span and not shows_presumed_span(odd.event, key, spans, period, policy)
     :never_stopped => is_in_no_span and odd.event.role != :stop
   }
@@ -206,4 +212,33 @@ pub spec fn are_consistent(earlier: Anomaly, later: Anomaly) -> Bool {
   not (earlier.reason == :never_stopped
     and later.reason == :not_started
     and earlier.event.precedes(later.event))
+}
+
+// An event goes to the innermost span of its key that's open.
+pub spec fn use_innermost<K: Owned>(user: Span<K>, other: Span<K>, log: [Event]) -> Bool {
+  not identical(user.key, other.key) or user.events == other.events or every event in user.events {
+    not was_open_for(other, event, log) or other.depth < user.depth
+  }
+}
+
+pub spec fn is_doubled(odd: Anomaly) -> Bool { odd.reason is :already_paused | :not_paused }
+
+// The span that has these events was already in the state that the anomaly asked for.
+pub spec fn changes_nothing(odd: Anomaly, events: [Event]) -> Bool {
+  opaque
+  latest = events.last_where(event => event.precedes(odd.event) and event.role is :pause | :resume)
+  (latest?.role == :pause) == (odd.reason == :already_paused)
+}
+
+// A span of the key, at least this deep, was open for the event.
+pub spec fn was_any_open<K: Owned>(
+  key: K,
+  spans: [Span<K>],
+  depth: Int,
+  event: Event,
+  log: [Event],
+) -> Bool {
+  any span in spans {
+    identical(span.key, key) and span.depth >= depth and was_open_for(span, event, log)
+  }
 }

@@ -75,6 +75,10 @@ pub fn pair<T, K: Key + Copy + Owned>(
       }
   }
 
+  claim every a in result.spans {
+    every b in result.spans { rules.use_innermost(a, b, logs.get(a.key) else []) }
+  }
+
   claim result.is_sorted()
   claim terminates
 
@@ -116,6 +120,10 @@ pub fn pair<T, K: Key + Copy + Owned>(
         and every later in all.anomalies {
           key(events[later.event.index]) != its_key or rules.are_consistent(odd, later)
         }
+    }
+
+    invariant every a in all.spans {
+      every b in all.spans { rules.use_innermost(a, b, logs.get(a.key) else []) }
     }
 
     invariant rules.overlap_only_by_nesting(all.spans, policy)

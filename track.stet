@@ -1,6 +1,6 @@
 // Follows one key through its events, in order of time.
 
-part proofs/track
+part proofs/track, proofs/steps
 
 import ./pairing { Pairing }
 import ./policy { Policy }
@@ -67,6 +67,12 @@ pub fn pair_key<K: Key + Copy + Owned>(
     if are_as_given(events) {
       rules.is_rightly_rejected(odd, key, result.spans, events, period, policy)
         and every later in result.anomalies { rules.are_consistent(odd, later) }
+    }
+  }
+
+  claim if are_as_given(events) {
+    every a in result.spans {
+      every b in result.spans { rules.use_innermost(a, b, events) }
     }
   }
 

@@ -105,3 +105,24 @@ pub proof fn rejection_is_kept<K: Owned>(
 
   claim is_rightly_rejected(odd, key, after, log, period, policy)
 }
+
+// An open span's state is that of its latest pause or resume.
+pub proof fn doubling_changes_nothing(span: OpenSpan, odd: Anomaly) {
+  about changes_nothing(odd, span.events)
+
+  require not span.events.is_empty() and span.is_up_to(odd.event.at)
+  require every event in span.events { event.precedes(odd.event) }
+
+  claim changes_nothing(odd, span.events) == (span.is_paused == (odd.reason == :already_paused))
+
+  prove is_paused_at(span.events, odd.event.at) == span.is_paused
+}
+
+pub proof fn later_events_change_nothing(odd: Anomaly, before: [Event], after: [Event]) {
+  about changes_nothing(odd, before), changes_nothing(odd, after)
+
+  require after.size == before.size + 1 and after[..before.size] == before
+  require odd.event.precedes(after[before.size])
+
+  claim changes_nothing(odd, after) == changes_nothing(odd, before)
+}

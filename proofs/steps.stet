@@ -1,0 +1,268 @@
+// The ways that a track can change, each with a lemma that it stays sound.
+part of track
+
+// The event has been rejected, for a reason that was true.
+spec fn Track.has_rejected(self, before: Track<K>, taken: Event) -> Bool {
+  identical(self, Track { ..before, done: @done })
+    and identical(@done.spans, before.done.spans)
+    and @done.anomalies.last() is some(odd)
+    and odd.event == taken
+    and @done.anomalies == before.done.anomalies + [odd]
+    and match odd.reason {
+      :outside_period => true
+      :not_started => @open.is_empty() and not before.may_presume(taken)
+      :already_paused | :not_paused => before.is_in_time(taken.at)
+        and @open.last() is some(innermost)
+        and innermost.is_paused == (odd.reason == :already_paused)
+      :never_stopped => false
+    }
+}
+
+spec fn Track.may_presume(self, first: Event) -> Bool {
+  @policy.orphaned_stop == :from_period_start
+    and @open.is_empty()
+    and @done.spans.is_empty()
+    and @policy.allows_length(@period.from, first.at)
+    and @policy.allows_silence(@last_used, first.at)
+}
+
+proof fn rejecting_keeps_sound<K: Key + Copy + Owned>(
+  before: Track<K>,
+  after: Track<K>,
+  taken: Event,
+) {
+  about after.stays_sound(before, taken)
+
+  require after.has_rejected(before, taken)
+
+  claim after.stays_sound(before, taken)
+
+  unfold after.stays_sound(before, taken)
+  if before.is_sound() and before.is_before(taken) and before.log.has(taken) {
+    unfold before.is_sound()
+    prove after.has_sound_result()
+    prove after.is_well_nested()
+    prove after.knows_last_used()
+    prove after.has_not_been_silent()
+    prove after.has_placed_events()
+    prove after.has_used_innermost()
+    prove after.has_placed_doubles()
+    prove after.is_sound()
+  }
+}
+
+// The event is the first of a new innermost span.
+spec fn Track.has_opened(self, before: Track<K>, taken: Event) -> Bool {
+  identical(self, Track { ..before, open: @open, last_used: taken.at })
+    and before.is_in_time(taken.at)
+    and @open.last() is some(innermost)
+    and identical(@open, before.open + [innermost])
+    and innermost.events == [taken]
+    and (innermost.start.is_observed() or before.may_presume(taken))
+}
+
+proof fn opening_keeps_sound<K: Key + Copy + Owned>(
+  before: Track<K>,
+  after: Track<K>,
+  taken: Event,
+) {
+  about after.stays_sound(before, taken)
+
+  require after.has_opened(before, taken)
+
+  claim after.stays_sound(before, taken)
+
+  unfold after.stays_sound(before, taken)
+  if before.is_sound() and before.is_before(taken) and before.log.has(taken) {
+    unfold before.is_sound()
+    prove after.has_sound_result()
+    prove after.is_well_nested()
+    prove after.knows_last_used()
+    prove after.has_not_been_silent()
+    prove after.has_placed_events()
+    prove after.has_used_innermost()
+    prove after.has_placed_doubles()
+    prove after.is_sound()
+  }
+}
+
+// The innermost span has used the event, and is still open.
+spec fn Track.has_extended(self, before: Track<K>, taken: Event) -> Bool {
+  identical(self, Track { ..before, open: @open, last_used: taken.at })
+    and before.is_in_time(taken.at)
+    and before.open.last() is some(was)
+    and @open.last() is some(innermost)
+    and identical(@open, before.open[..before.open.size - 1] + [innermost])
+    and innermost.start == was.start
+    and innermost.events == was.events + [taken]
+}
+
+proof fn extending_keeps_sound<K: Key + Copy + Owned>(
+  before: Track<K>,
+  after: Track<K>,
+  taken: Event,
+) {
+  about after.stays_sound(before, taken)
+
+  require after.has_extended(before, taken)
+
+  claim after.stays_sound(before, taken)
+
+  unfold after.stays_sound(before, taken)
+  if before.is_sound() and before.is_before(taken) and before.log.has(taken) {
+    unfold before.is_sound()
+    prove after.has_sound_result()
+    prove after.is_well_nested()
+    prove after.knows_last_used()
+    prove after.has_not_been_silent()
+    prove after.has_placed_events()
+    prove after.has_used_innermost()
+    prove after.has_placed_doubles()
+    prove after.is_sound()
+  }
+}
+
+// The event has stopped the innermost span, or one that was presumed.
+spec fn Track.has_stopped(self, before: Track<K>, taken: Event) -> Bool {
+  identical(self, Track { ..before, open: @open, done: @done, last_used: taken.at })
+    and before.is_in_time(taken.at)
+    and @done.anomalies == before.done.anomalies
+    and @done.spans.last() is some(span)
+    and identical(@done.spans, before.done.spans + [span])
+    and span.depth == @open.size
+    and span.end == Boundary { at: taken.at, basis: :observed }
+    and if before.open.last() is some(was) {
+      identical(@open, before.open[..before.open.size - 1])
+        and span.start == was.start
+        and span.events == was.events + [taken]
+    } else {
+      before.may_presume(taken) and @open.is_empty() and span.events == [taken]
+    }
+}
+
+proof fn stopping_keeps_sound<K: Key + Copy + Owned>(
+  before: Track<K>,
+  after: Track<K>,
+  taken: Event,
+) {
+  about after.stays_sound(before, taken)
+
+  require after.has_stopped(before, taken)
+
+  claim after.stays_sound(before, taken)
+
+  unfold after.stays_sound(before, taken)
+  if before.is_sound() and before.is_before(taken) and before.log.has(taken) {
+    unfold before.is_sound()
+    prove after.has_sound_result()
+    prove after.is_well_nested()
+    prove after.knows_last_used()
+    prove after.has_not_been_silent()
+    prove after.has_placed_events()
+    prove after.has_used_innermost()
+    prove after.has_placed_doubles()
+    prove after.is_sound()
+  }
+}
+
+// The innermost of the open spans have been ended at `end`, and nothing else has changed.
+spec fn Track.has_ended_spans(self, before: Track<K>, end: Boundary) -> Bool {
+  identical(self, Track { ..before, open: @open, done: @done })
+    and @open.size <= before.open.size
+    and identical(@open, before.open[..@open.size])
+    and @done.anomalies == before.done.anomalies
+    and (every span in before.done.spans {
+      any kept in @done.spans { identical(kept, span) }
+    })
+    and (every span in @done.spans {
+      (any was in before.done.spans { identical(was, span) }) or is_end_of(span, before.open, end)
+    })
+    and every depth in @open.size..before.open.size {
+      any span in @done.spans { span.depth == depth and is_end_of(span, before.open, end) }
+    }
+}
+
+spec fn is_end_of<K: Owned>(span: Span<K>, open: [OpenSpan], end: Boundary) -> Bool {
+  span.depth < open.size
+    and span.start == open[span.depth].start
+    and span.events == open[span.depth].events
+    and span.end == end
+}
+
+// The log and the policy give a reason for the open spans to end here.
+spec fn Track.may_end(self, end: Boundary) -> Bool {
+  @open.is_empty()
+    or (@last_used <= end.at and @policy.allows_silence(@last_used, end.at) and match end.basis {
+      :observed => false
+      :restart => @open.size == 1 and any start in @log {
+        start.role == :start and start.at == end.at and @is_before(start)
+      }
+      :timeout => @policy.max_length == end.at - @open[0].start.at
+        or @policy.max_silence == end.at - @last_used
+      :period_edge | :last_event => @policy.is_running_at(@open[0].start.at, @last_used, @period.to)
+        and end.at == if end.basis == :last_event { @last_used } else { @period.to }
+    })
+}
+
+// The open spans will be over by the time of `next`, if they're given this end.
+spec fn Track.ends_before(self, end: Boundary, next: Event) -> Bool {
+  end.basis != :observed
+    and is_over_by(end, next.at)
+    and (end.basis != :restart or (next.role == :start and next.at == end.at and @log.has(next)))
+}
+
+proof fn ending_keeps_sound<K: Key + Copy + Owned>(
+  before: Track<K>,
+  after: Track<K>,
+  end: Boundary,
+) {
+  require after.open.is_empty() and after.has_ended_spans(before, end)
+  claim if before.is_sound() and before.may_end(end) { after.is_sound() }
+
+  if before.is_sound() and before.may_end(end) {
+    unfold before.is_sound()
+    prove every span in before.done.spans {
+      rules.is_well_timed(span, after.done.spans, after.period, after.policy)
+    } by {
+      rules.timing_is_kept(span, before.done.spans, after.done.spans, after.period, after.policy)
+    }
+
+    prove every span in after.done.spans {
+      if is_end_of(span, before.open, end) {
+        rules.keeps_to_max_silence(span, after.done.spans, after.policy)
+      }
+    }
+
+    if not before.open.is_empty() {
+      prove rules.is_last_heard(after.key, after.done.spans, before.last_used, end.at)
+      prove rules.is_last_heard(after.key, after.done.spans, before.last_used, after.period.to)
+    }
+
+    prove every span in after.done.spans {
+      if is_end_of(span, before.open, end) {
+        rules.has_explained_end(span, after.done.spans, after.period, after.policy)
+      }
+    }
+
+    prove every span in after.done.spans {
+      rules.is_well_timed(span, after.done.spans, after.period, after.policy)
+    }
+
+    prove after.has_sound_result()
+  }
+}
+
+// The events of some open spans have been rejected, and nothing else has changed.
+spec fn Track.has_dropped_spans(self, before: Track<K>) -> Bool {
+  identical(self, Track { ..before, open: @open, done: @done })
+    and identical(@done.spans, before.done.spans)
+    and every odd in @done.anomalies {
+      before.done.anomalies.has(odd)
+        or (odd.reason == :never_stopped and any open in before.open { open.events.has(odd.event) })
+    }
+}
+
+proof fn dropping_keeps_sound<K: Key + Copy + Owned>(before: Track<K>, after: Track<K>) {
+  require after.has_dropped_spans(before)
+  claim if before.is_sound() { after.has_sound_result() }
+}
