@@ -3,9 +3,9 @@
 
 part proofs/rules
 
-import ./pairing { Anomaly }
+import ./pairing { Anomaly, Pairing }
 import ./policy { Policy }
-import ./span { Boundary, Event, OpenSpan, Period, Span, is_paused_at }
+import ./span { Boundary, Event, OpenSpan, Period, Span, are_in_sequence, is_paused_at }
 
 // A key's spans overlap only if nesting was asked for, and then the deeper lies within the other.
 pub spec fn overlap_only_by_nesting<K: Owned>(spans: [Span<K>], policy: Policy) -> Bool {
@@ -63,6 +63,7 @@ pub spec fn is_restarted_by<K: Owned>(span: Span<K>, start: Event) -> Bool {
     and every event in span.events { event.precedes(start) }
 }
 
+// A span ends when a timeout runs out, and isn't ended by inference any sooner.
 pub spec fn is_well_timed<K: Owned>(
   span: Span<K>,
   spans: [Span<K>],
@@ -145,6 +146,31 @@ pub spec fn has_event_at(events: [Event], at: Moment) -> Bool {
   any event in events { event.at == at }
 }
 
+// Each of a key's events went where it belongs. `log` has them all.
+pub spec fn agrees_with_log<K: Owned>(
+  pairing: Pairing<K>,
+  key: K,
+  log: [Event],
+  period: Period,
+  policy: Policy,
+) -> Bool {
+  (every span in pairing.spans {
+    if identical(span.key, key) {
+      are_in_sequence(span.events)
+        and (span.end.basis != :restart or any start in log { is_restarted_by(span, start) })
+        and every other in pairing.spans { used_as_innermost(span, other, log) }
+    }
+  })
+    and every odd in pairing.anomalies {
+      if log.has(odd.event) {
+        is_rightly_rejected(odd, key, pairing.spans, log, period, policy)
+          and every later in pairing.anomalies {
+            not log.has(later.event) or are_consistent(odd, later)
+          }
+      }
+    }
+}
+
 // The span had begun and not yet ended when this event of its key came. `log` has the key's events.
 pub spec fn was_open_for<K: Owned>(span: Span<K>, event: Event, log: [Event]) -> Bool {
   had_begun(span.start, span.events, event) and not had_ended(span, event, log)
@@ -164,7 +190,8 @@ pub spec fn had_ended<K: Owned>(span: Span<K>, event: Event, log: [Event]) -> Bo
   }
 }
 
-// No span of the anomaly's key could have used it.
+// No span of the anomaly's key could have used it. A doubled pause or resume would have left the
+// innermost open span as it was, and any other anomaly came while none of the spans was open.
 pub spec fn is_rightly_rejected<K: Owned>(
   odd: Anomaly,
   key: K,
@@ -214,8 +241,8 @@ pub spec fn are_consistent(earlier: Anomaly, later: Anomaly) -> Bool {
     and earlier.event.precedes(later.event))
 }
 
-// An event goes to the innermost span of its key that's open.
-pub spec fn use_innermost<K: Owned>(user: Span<K>, other: Span<K>, log: [Event]) -> Bool {
+// When `user` got each of its events, `other` wasn't open, or was around it.
+pub spec fn used_as_innermost<K: Owned>(user: Span<K>, other: Span<K>, log: [Event]) -> Bool {
   not identical(user.key, other.key) or user.events == other.events or every event in user.events {
     not was_open_for(other, event, log) or other.depth < user.depth
   }

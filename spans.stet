@@ -3,13 +3,13 @@
 pub module
 
 // Keep each guard provable without the claims. One that needs them passes here, and can still fail
-// the release of a program that imports this package.
+// the release of a program that imports this package, as test/importer.sh would show.
 must not panic
 
 import ./pairing
 import ./policy
 import ./rules
-import ./span { are_in_sequence }
+import ./span
 import ./track
 
 pub type Period = span.Period
@@ -41,8 +41,6 @@ pub fn pair<T, K: Key + Copy + Owned>(
   period: Period,
   policy: Policy,
 ) -> Pairing<K> {
-  spec logs = group(events, key, time, role)
-
   // Each event appears exactly once, and nothing appears that the caller didn't pass.
   claim every index, item in events {
     result.uses(Event { index, at: time(item), role: role(item) }) == 1
@@ -57,26 +55,13 @@ pub fn pair<T, K: Key + Copy + Owned>(
 
   claim every span in result.spans { period.from <= span.start.at and span.end.at <= period.to }
   claim every odd in result.anomalies { odd.is_justified(period, policy) }
-  claim every span in result.spans { are_in_sequence(span.events) }
+
+  // The spans are those that the log and the policy call for. rules.stet defines these terms.
   claim rules.overlap_only_by_nesting(result.spans, policy)
   claim every span in result.spans { rules.fits_policy(span, period, policy) }
   claim every span in result.spans { rules.is_well_timed(span, result.spans, period, policy) }
-  claim every span in result.spans {
-    if span.end.basis == :restart {
-      any start in (logs.get(span.key) else []) { rules.is_restarted_by(span, start) }
-    }
-  }
-
-  claim every odd in result.anomalies {
-    name = key(events[odd.event.index])
-    rules.is_rightly_rejected(odd, name, result.spans, (logs.get(name) else []), period, policy)
-      and every later in result.anomalies {
-        key(events[later.event.index]) != name or rules.are_consistent(odd, later)
-      }
-  }
-
-  claim every a in result.spans {
-    every b in result.spans { rules.use_innermost(a, b, logs.get(a.key) else []) }
+  claim every name, log in group(events, key, time, role) {
+    rules.agrees_with_log(result, name, log, period, policy)
   }
 
   claim result.is_sorted()
@@ -96,36 +81,12 @@ pub fn pair<T, K: Key + Copy + Owned>(
     }
 
     invariant every span in all.spans { not _rest.has(span.key) }
-    invariant every span in all.spans {
-      if span.end.basis == :restart {
-        any start in (logs.get(span.key) else []) { rules.is_restarted_by(span, start) }
-      }
-    }
-
-    invariant every span in all.spans { rules.is_well_timed(span, all.spans, period, policy) }
     invariant every odd in all.anomalies {
       is_from(odd.event, events, time, role) and not _rest.has(key(events[odd.event.index]))
     }
 
-    invariant every odd in all.anomalies {
-      its_key = key(events[odd.event.index])
-      rules.is_rightly_rejected(
-        odd,
-        its_key,
-        all.spans,
-        (logs.get(its_key) else []),
-        period,
-        policy,
-      )
-        and every later in all.anomalies {
-          key(events[later.event.index]) != its_key or rules.are_consistent(odd, later)
-        }
-    }
-
-    invariant every a in all.spans {
-      every b in all.spans { rules.use_innermost(a, b, logs.get(a.key) else []) }
-    }
-
+    invariant every other, log in by_key { rules.agrees_with_log(all, other, log, period, policy) }
+    invariant every span in all.spans { rules.is_well_timed(span, all.spans, period, policy) }
     invariant rules.overlap_only_by_nesting(all.spans, policy)
 
     paired = track.pair_key(name, its_events, period, policy)

@@ -24,10 +24,10 @@ type Track<K: Key + Copy + Owned> {
     not span.events.is_empty() and @period.from <= span.start.at and span.is_up_to(@last_used)
   }
   claim @open.is_empty() or @policy.allows_length(@open[0].start.at, @last_used)
-  claim every span in @open { @open[0].start.at <= span.start.at }
   claim @open.size <= 1 or @policy.second_start == :nest
   claim every span in @open {
-    rules.began_by_policy(span.start, span.events, @period, @policy)
+    @open[0].start.at <= span.start.at
+      and rules.began_by_policy(span.start, span.events, @period, @policy)
   }
   claim every span in @done.spans { rules.fits_policy(span, @period, @policy) }
   claim every span in @done.spans { span.key == @key and span.is_within(@period) }
@@ -47,34 +47,8 @@ pub fn pair_key<K: Key + Copy + Owned>(
   }
 
   claim every odd in result.anomalies { events.has(odd.event) and odd.is_justified(period, policy) }
-  claim if are_as_given(events) {
-    every span in result.spans { are_in_sequence(span.events) }
-  }
-
-  claim if are_as_given(events) { rules.overlap_only_by_nesting(result.spans, policy) }
   claim every span in result.spans { rules.fits_policy(span, period, policy) }
-  claim every span in result.spans {
-    if are_as_given(events) and span.end.basis == :restart {
-      any start in events { rules.is_restarted_by(span, start) }
-    }
-  }
-
-  claim every span in result.spans {
-    if are_as_given(events) { rules.is_well_timed(span, result.spans, period, policy) }
-  }
-
-  claim every odd in result.anomalies {
-    if are_as_given(events) {
-      rules.is_rightly_rejected(odd, key, result.spans, events, period, policy)
-        and every later in result.anomalies { rules.are_consistent(odd, later) }
-    }
-  }
-
-  claim if are_as_given(events) {
-    every a in result.spans {
-      every b in result.spans { rules.use_innermost(a, b, events) }
-    }
-  }
+  claim if are_as_given(events) { follows_rules(result, key, events, period, policy) }
 
   var track = Track { key, period, policy, last_used: period.from, log: proof_only(events) }
   in_order = events.sorted_by(event => event.at)
@@ -233,10 +207,24 @@ fn Track.reject_open(edit self) {
   proof dropping_keeps_sound(old self, self)
 }
 
+// The events are in the order of the caller's list.
 pub spec fn are_as_given(events: [Event]) -> Bool {
   every j, event in events {
     every i in 0..j { events[i].index < event.index }
   }
+}
+
+// The rules that the result of one key follows, if its events were in the order given.
+pub spec fn follows_rules<K: Owned>(
+  pairing: Pairing<K>,
+  key: K,
+  log: [Event],
+  period: Period,
+  policy: Policy,
+) -> Bool {
+  rules.overlap_only_by_nesting(pairing.spans, policy)
+    and rules.agrees_with_log(pairing, key, log, period, policy)
+    and every span in pairing.spans { rules.is_well_timed(span, pairing.spans, period, policy) }
 }
 
 // An event at `now` is in the period, follows those before it, and finds no open span overdue.

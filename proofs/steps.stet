@@ -154,6 +154,23 @@ proof fn stopping_keeps_sound<K: Key + Copy + Owned>(
   unfold after.stays_sound(before, taken)
   if before.is_sound() and before.is_before(taken) and before.log.has(taken) {
     unfold before.is_sound()
+    prove rules.has_spans_of(after.key, before.done.spans, after.done.spans)
+    prove every odd in after.done.anomalies {
+      rules.is_rightly_rejected(
+        odd, after.key, after.done.spans, after.log, after.period, after.policy,
+      )
+    } by {
+      prove rules.is_rightly_rejected(
+        odd, after.key, before.done.spans, after.log, after.period, after.policy,
+      )
+      unfold rules.is_rightly_rejected(
+        odd, after.key, before.done.spans, after.log, after.period, after.policy,
+      )
+      unfold rules.is_rightly_rejected(
+        odd, after.key, after.done.spans, after.log, after.period, after.policy,
+      )
+    }
+
     prove after.has_sound_result()
     prove after.is_well_nested()
     prove after.knows_last_used()
@@ -246,6 +263,22 @@ proof fn ending_keeps_sound<K: Key + Copy + Owned>(
 
     prove every span in after.done.spans {
       rules.is_well_timed(span, after.done.spans, after.period, after.policy)
+    }
+
+    prove every odd in after.done.anomalies {
+      rules.is_rightly_rejected(
+        odd, after.key, after.done.spans, after.log, after.period, after.policy,
+      )
+    } by {
+      prove rules.is_rightly_rejected(
+        odd, after.key, before.done.spans, after.log, after.period, after.policy,
+      )
+      unfold rules.is_rightly_rejected(
+        odd, after.key, before.done.spans, after.log, after.period, after.policy,
+      )
+      unfold rules.is_rightly_rejected(
+        odd, after.key, after.done.spans, after.log, after.period, after.policy,
+      )
     }
 
     prove after.has_sound_result()

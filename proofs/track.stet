@@ -16,31 +16,15 @@ spec fn Track.is_sound(self) -> Bool {
 }
 
 spec fn Track.has_sound_result(self) -> Bool {
-  rules.overlap_only_by_nesting(@done.spans, @policy)
-    and @has_each_restart()
-    and (every a in @done.spans {
-      every b in @done.spans { rules.use_innermost(a, b, @log) }
-    })
-    and (every odd in @done.anomalies {
-      rules.is_rightly_rejected(odd, @key, @done.spans, @log, @period, @policy)
-        and every later in @done.anomalies { rules.are_consistent(odd, later) }
-    })
-    and (every span in @done.spans { rules.is_well_timed(span, @done.spans, @period, @policy) })
-    and every span in @done.spans { are_in_sequence(span.events) }
-}
-
-spec fn Track.has_each_restart(self) -> Bool {
-  every span in @done.spans {
-    if span.end.basis == :restart {
-      any start in @log { rules.is_restarted_by(span, start) }
-    }
-  }
+  follows_rules(@done, @key, @log, @period, @policy)
+    and every odd in @done.anomalies { @log.has(odd.event) }
 }
 
 // Each open span began inside those around it, and each finished one is before it or inside it.
 spec fn Track.is_well_nested(self) -> Bool {
   every depth, open in @open {
     are_in_sequence(open.events)
+      and (every event in open.events { @log.has(event) })
       and (every outer in 0..depth { @open[outer].start.at <= open.start.at })
       and every span in @done.spans {
         is_over_by(span.end, open.start.at)
