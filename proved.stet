@@ -2,7 +2,9 @@
 //
 // A function that takes closures is proved for those that it's given. These just read a line's
 // fields, which may hold anything, so they stand for any key, time and role.
-import ./spans { Event, Pairing, Period, Policy, Role }
+import ./rules
+import ./span { are_in_sequence, covering, is_paused_at }
+import ./spans { Event, Pairing, Period, Policy, Role, Span }
 
 pub data Line { key: Int, at: Moment, role: Role }
 
@@ -27,4 +29,127 @@ pub fn pair_any_log(log: [Line], period: Period, policy: Policy) -> Pairing<Int>
   }
 
   spans.pair(log, line => line.key, line => line.at, line => line.role, period, policy)
+}
+
+pub data Job { host: Text, attempt: (Int, Int) }
+
+// The harms that must never happen, worded without the terms of rules.stet, so that a slip in those
+// would show here. The key is a record that holds a tuple, which has `pair` proved for one as well.
+pub fn pair_harmlessly(log: [(Job, Moment, Role)], period: Period, policy: Policy) -> Pairing<Job> {
+  // Unless spans nest, no moment of a key is counted twice.
+  claim every j, later in result.spans {
+    every earlier in result.spans[..j] {
+      if policy.second_start != :nest and earlier.key == later.key {
+        earlier.end.at <= later.start.at or later.end.at <= earlier.start.at
+      }
+    }
+  }
+
+  // The time from a pause to the span's next event is never called active.
+  claim every span in result.spans {
+    every i in 1..span.events.size {
+      (pause, next) = (span.events[i - 1], span.events[i])
+      if pause.role == :pause and pause.at < next.at {
+        every stretch in span.active { stretch.to <= pause.at or next.at <= stretch.from }
+      }
+    }
+  } by {
+    pauses_are_not_active(span)
+  }
+
+  // A span that saw no pause or resume loses none of its time.
+  claim every span in result.spans {
+    if span.events.all(event => event.role is :start | :stop) {
+      span.active_time() == span.length()
+    }
+  } by {
+    needs_pause_to_be_paused(span)
+  }
+
+  // A stop is never thrown away while its key is running.
+  claim every odd in result.anomalies {
+    (job, at, role) = log[odd.event.index]
+    every span in result.spans {
+      not (role == :stop and span.key == job and span.start.at < at < span.end.at)
+    }
+  }
+
+  // A span never outlasts `max_length`.
+  claim if policy.max_length is some(limit) {
+    every span in result.spans { span.length() <= limit }
+  }
+
+  // A span never runs on for more than `max_silence` after the key's last line.
+  claim if policy.max_silence is some(limit) {
+    every span in result.spans {
+      log.any(((job, at, _)) => job == span.key and at <= span.end.at and span.end.at - at <= limit)
+    }
+  }
+
+  pairing = spans.pair(log, line => line.0, line => line.1, line => line.2, period, policy)
+  prove every odd in pairing.anomalies {
+    any its_log: List<Event> {
+      rules.is_rightly_rejected(odd, log[odd.event.index].0, pairing.spans, its_log, period, policy)
+    }
+  }
+
+  prove every odd in pairing.anomalies {
+    every span in pairing.spans {
+      every its_log: List<Event> {
+        if rules.is_rightly_rejected(odd, span.key, pairing.spans, its_log, period, policy)
+            and odd.reason is :not_started | :never_stopped {
+          not (span.start.at < odd.event.at < span.end.at)
+        }
+      }
+    }
+  } by {
+    rules.stop_is_outside(odd, span, pairing.spans, its_log, period, policy)
+  }
+
+  prove every j, later in pairing.spans {
+    every i in 0..j { pairing.spans[i].events != later.events }
+  } by {
+    shared_event_is_used_twice(pairing, i, j)
+  }
+
+  prove every span in pairing.spans {
+    any other in pairing.spans {
+      other.key == span.key and any event in other.events {
+        event.at <= span.end.at and policy.allows_silence(event.at, span.end.at)
+      }
+    }
+  } by {
+    unfold rules.is_well_timed(span, pairing.spans, period, policy)
+    cases policy.allows_silence(span.start.at, span.end.at)
+    prove span.events[0].at <= span.end.at
+  }
+
+  pairing
+}
+
+proof fn shared_event_is_used_twice(pairing: Pairing<Job>, i: Int, j: Int) {
+  require 0 <= i < j < pairing.spans.size
+  claim if pairing.spans[i].events == pairing.spans[j].events {
+    pairing.uses(pairing.spans[j].events[0]) >= 2
+  }
+}
+
+proof fn pauses_are_not_active(span: Span<Job>) {
+  require are_in_sequence(span.events)
+  claim every i in 1..span.events.size {
+    every stretch in span.active {
+      (pause, next) = (span.events[i - 1], span.events[i])
+      not (pause.role == :pause and max(stretch.from, pause.at) < min(stretch.to, next.at))
+    }
+  } by {
+    now = max(stretch.from, span.events[i - 1].at)
+    prove covering(span.active, now) > 0
+    prove is_paused_at(span.events, now)
+  }
+}
+
+proof fn needs_pause_to_be_paused(span: Span<Job>) {
+  claim if span.events.all(event => event.role is :start | :stop) { span.paused.is_empty() }
+
+  if span.paused.first() is some(stretch) { prove covering(span.paused, stretch.from) > 0 }
 }

@@ -9,7 +9,7 @@ must not panic
 import ./pairing
 import ./policy
 import ./rules
-import ./span
+import ./span { are_in_sequence }
 import ./track
 
 pub type Period = span.Period
@@ -55,6 +55,7 @@ pub fn pair<T, K: Key + Copy + Owned>(
 
   claim every span in result.spans { period.from <= span.start.at and span.end.at <= period.to }
   claim every odd in result.anomalies { odd.is_justified(period, policy) }
+  claim every span in result.spans { are_in_sequence(span.events) }
 
   // The spans are those that the log and the policy call for. rules.stet defines these terms.
   claim rules.overlap_only_by_nesting(result.spans, policy)
