@@ -3,7 +3,7 @@
 // A function that takes closures is proved for those that it's given. These just read a line's
 // fields, which may hold anything, so they stand for any key, time and role.
 import ./rules
-import ./span { are_in_sequence, covering, is_paused_at }
+import ./span { are_in_sequence, covering }
 import ./spans { Event, Pairing, Period, Policy, Role, Span }
 
 pub data Line { key: Int, at: Moment, role: Role }
@@ -120,8 +120,6 @@ pub fn pair_harmlessly(log: [(Job, Moment, Role)], period: Period, policy: Polic
     }
   } by {
     unfold rules.is_well_timed(span, pairing.spans, period, policy)
-    cases policy.allows_silence(span.start.at, span.end.at)
-    prove span.events[0].at <= span.end.at
   }
 
   pairing
@@ -144,7 +142,6 @@ proof fn pauses_are_not_active(span: Span<Job>) {
   } by {
     now = max(stretch.from, span.events[i - 1].at)
     prove covering(span.active, now) > 0
-    prove is_paused_at(span.events, now)
   }
 }
 

@@ -5,7 +5,7 @@ part proofs/rules
 
 import ./pairing { Anomaly, Pairing }
 import ./policy { Policy }
-import ./span { Boundary, Event, OpenSpan, Period, Span, are_in_sequence, is_paused_at }
+import ./span { Boundary, Event, OpenSpan, Period, Span, are_in_sequence }
 
 // A key's spans overlap only if nesting was asked for, and then the deeper lies within the other.
 pub spec fn overlap_only_by_nesting<K: Owned>(spans: [Span<K>], policy: Policy) -> Bool {

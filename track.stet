@@ -198,8 +198,6 @@ fn Track.reject_open(edit self) {
           == (old self).uses(other) + span.events[..at].count_of(other)
       }
 
-      invariant @has_dropped_spans(old self)
-
       @done.reject(event, :never_stopped)
     }
   }

@@ -54,14 +54,6 @@ pub proof fn joining_keeps_timing<K: Owned>(
   }
 
   claim are_well_timed(a + b, period, policy)
-
-  prove every span in a { is_well_timed(span, a + b, period, policy) } by {
-    timing_is_kept(span, a, a + b, period, policy)
-  }
-
-  prove every span in b { is_well_timed(span, a + b, period, policy) } by {
-    timing_is_kept(span, b, a + b, period, policy)
-  }
 }
 
 pub proof fn sorting_keeps_timing<K: Owned>(
@@ -72,11 +64,6 @@ pub proof fn sorting_keeps_timing<K: Owned>(
 ) {
   require are_well_timed(before, period, policy), is_permutation(after, before)
   claim are_well_timed(after, period, policy)
-
-  permutation_has_same_items(after, before)
-  prove every span in before { is_well_timed(span, after, period, policy) } by {
-    timing_is_kept(span, before, after, period, policy)
-  }
 }
 
 // Each span of this key that's in `a` is in `b` too.
@@ -114,8 +101,6 @@ pub proof fn doubling_changes_nothing(span: OpenSpan, odd: Anomaly) {
   require every event in span.events { event.precedes(odd.event) }
 
   claim changes_nothing(odd, span.events) == (span.is_paused == (odd.reason == :already_paused))
-
-  prove is_paused_at(span.events, odd.event.at) == span.is_paused
 }
 
 pub proof fn later_events_change_nothing(odd: Anomaly, before: [Event], after: [Event]) {
@@ -140,7 +125,4 @@ pub proof fn stop_is_outside<K: Owned>(
   require any kept in spans { identical(kept, span) }
   require odd.reason is :not_started | :never_stopped
   claim not (span.start.at < odd.event.at < span.end.at)
-
-  unfold is_rightly_rejected(odd, span.key, spans, log, period, policy)
-  prove not was_open_for(span, odd.event, log)
 }

@@ -237,7 +237,6 @@ proof fn ending_keeps_sound<K: Key + Copy + Owned>(
   claim if before.is_sound() and before.may_end(end) { after.is_sound() }
 
   if before.is_sound() and before.may_end(end) {
-    unfold before.is_sound()
     prove every span in before.done.spans {
       rules.is_well_timed(span, after.done.spans, after.period, after.policy)
     } by {
@@ -271,9 +270,6 @@ proof fn ending_keeps_sound<K: Key + Copy + Owned>(
       )
     } by {
       prove rules.is_rightly_rejected(
-        odd, after.key, before.done.spans, after.log, after.period, after.policy,
-      )
-      unfold rules.is_rightly_rejected(
         odd, after.key, before.done.spans, after.log, after.period, after.policy,
       )
       unfold rules.is_rightly_rejected(
