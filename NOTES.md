@@ -13,6 +13,9 @@
 4. One key's events never end up in another key's span.
 5. No span reaches outside the period that was observed.
 6. A key's spans never overlap, unless nesting was asked for, and then the inner one lies within the outer.
+7. The time from a span's pause to its next resume is never counted as active, and no time is counted as paused without a pause or a resume to show it.
+8. A stop is never thrown away while its key has a span open.
+9. No span outlasts `max_length` or `max_silence`, and none is said to have timed out unless one of them ran out at that very time.
 
 ## Other rules
 - A stretch that takes no time is left out. A pause and a resume at the same moment still divide the active stretch in two.

@@ -85,19 +85,42 @@ Pairing takes O(n log n) time. A million shuffled events took 0.1 to 0.3 seconds
 
 ## What's proved
 For every log, period and policy:
-- Every event is used by exactly one span or listed once as an anomaly, and nothing else appears in the result.
-- A span's active and paused time add up to its length. Each moment from its start up to its end is in exactly one stretch, and no other moment is in any.
-- An end is marked as observed exactly when the span's last event is a stop, and it then has that stop's time. The same goes for a start and the first event. So an end that was inferred from a timeout or the period's edge is never presented as observed.
-- A span's events all have its key and lie within it, and it lies within the period.
-- An anomaly's reason is `:outside_period` exactly when its event is outside. A start within the period is always used by a span, unless the policy drops open spans.
-- Pairing ends and doesn't panic, provided that your three functions do the same.
 
-The proofs are checked for Int and Text keys. proved.stet states the main ones for one call.
+**Events**
+- Every event is used by exactly one span or listed once as an anomaly, and nothing else appears in the result.
+- A span's events all have its key and lie within it. They're in order of time, and those that tie are in the order given.
+- An event that a span uses came while no other span of its key was open, apart from shallower ones.
+- The spans are in order of their starts, and the anomalies in the order of your list.
+
+**Active and paused time**
+- A span's active and paused time add up to its length. Each moment from its start up to its end is in exactly one stretch, and no other moment is in any.
+- A span is paused from each of its pauses to its next resume, or to its end. If its first event is a resume, it's paused until then too. The rest is active.
+- Each list of stretches is in order, and every stretch takes some time.
+
+**Starts and ends**
+- An end is marked as observed exactly when the span's last event is a stop, and it then has that stop's time. The same goes for a start and the first event. So an end that was inferred from a timeout or the period's edge is never presented as observed.
+- A span lies within the period. A start is only inferred under `:from_period_start`, and is then the period's start.
+- A key's spans overlap only under `:nest`, and then the deeper one lies within the other. A span uses a start after its first event only under `:repeat`.
+- No span is longer than `max_length`. No moment of one is more than `max_silence` after both its start and the last event that a span of its key used.
+- A `:timeout` end is exactly where one of those runs out, counting `max_length` from the start of the span or of one around it.
+- A `:restart` end is at a later start of its key, a `:period_edge` end at the period's end, and a `:last_event` end at the last event that a span of its key used. Each is given only under the policy that asks for it, and the last two only if no timeout had run out by the period's end.
+
+**Anomalies**
+- The reason is `:outside_period` exactly when the event is outside. A start within the period is always used by a span, unless the policy drops open spans.
+- An event is `:not_started` or `:never_stopped` only if none of its key's spans was open when it came. No event is `:not_started` after a `:never_stopped` one of its key, or when the policy should have presumed a span for it, and a stop is never `:never_stopped`.
+- If a span was open for an event that's `:already_paused` or `:not_paused`, the innermost such span was already in that state.
+
+Pairing also ends and doesn't panic, provided that your three functions do the same.
+
+The proofs are checked for three kinds of key: an Int, a Text, and a record that holds a tuple. They speak of the spans in the result, and so say little about one that `still_open: :anomaly` dropped. rules.stet defines their terms, and proved.stet states the main ones for one call, along with the harms that they rule out. Nothing is left to a check at run time, except that a Period or a timeout that you build is tested for being valid.
 
 ## What's only tested
-- Which span gets an event, and which pauses, resumes and stops are anomalies under each policy.
-- When a timeout runs out, where an inferred end is placed, and which basis it's given.
-- Which stretches are active and which paused, the depths, and the order of the results.
-- That a key's spans overlap only when they're nested.
+- The exact depths. It's proved only that they're 0 without nesting, and greater for an inner span.
+- That a doubled pause or resume is always listed, and not used by its span, and that one with no open span is called `:not_started`.
+- That a span is presumed only for its key's first event.
+- What happens within a span that's dropped: which of its pauses and resumes were doubled, and that it hadn't timed out.
+- The order of spans that start together, and that a pause and a resume at one moment divide a stretch where a repeated start doesn't.
 
-Examples cover these, and so does a comparison with a separate model that ticks through each second, on generated logs and on every order of five events.
+Examples cover these, and all but the dividing of stretches is compared with a separate model that ticks through each second. The comparison runs on every order of five events and on generated logs, which are also moved to other times and scaled down to a microsecond, or have hundreds of events at one moment. Tuple and record keys are compared with Text ones.
+
+test/importer.sh releases two programs that import the package, one of which is the example above, and checks what they print.
