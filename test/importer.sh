@@ -76,3 +76,31 @@ cat > ../expected <<'END'
 END
 
 release_and_run
+
+# This one's key is optional, as when some lines of a log name no user.
+cat > src/main.stet <<'END'
+import local/spans { Period, Policy, Role }
+
+data Line { user: Text?, at: Moment, role: Role }
+
+fn main() {
+  opening = Moment.epoch()
+  log = [
+    Line { user: none, at: opening, role: :start },
+    Line { user: "ada", at: opening + 1s, role: :start },
+    Line { user: none, at: opening + 2s, role: :stop },
+  ]
+
+  period = Period { from: opening, to: opening + 9s }
+  policy = Policy { second_start: :nest, orphaned_stop: :anomaly, still_open: :until_period_end }
+  pairing = spans.pair(log, line => line.user, line => line.at, line => line.role, period, policy)
+  for span in pairing.spans { Console.print("{span.key else "nobody"}: {span.length()}") }
+}
+END
+
+cat > ../expected <<'END'
+nobody: 2s
+ada: 8s
+END
+
+release_and_run
