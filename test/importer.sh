@@ -21,6 +21,15 @@ release_and_run() {
   diff ../expected ../printed
 }
 
+# A program that claims nothing has nothing to prove. If it had to prove the package's claims again
+# for its key, there would be keys for which it couldn't.
+expect_no_proofs() {
+  if grep -E '^Proved +[0-9]+ claim' out/main.report; then
+    echo "the release had to prove the package's claims" >&2
+    exit 1
+  fi
+}
+
 # Prints one of the README's fenced blocks, counting from 1.
 readme_block() {
   awk -v wanted="$1" '/^```/ { fences++; next } fences == 2 * wanted - 1' "$package/README.md"
@@ -29,6 +38,7 @@ readme_block() {
 readme_block 1 > src/main.stet
 readme_block 2 > ../expected
 release_and_run
+expect_no_proofs
 
 # This one has keys that are tuples and records, and calls each of the package's functions.
 cat > src/main.stet <<'END'
@@ -76,6 +86,7 @@ cat > ../expected <<'END'
 END
 
 release_and_run
+expect_no_proofs
 
 # This one's key is optional, as when some lines of a log name no user.
 cat > src/main.stet <<'END'
@@ -104,3 +115,4 @@ ada: 8s
 END
 
 release_and_run
+expect_no_proofs
