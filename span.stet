@@ -85,6 +85,9 @@ fn total_length(stretches: [Period]) -> Duration {
 }
 
 // A span whose end isn't known yet.
+//
+// Its methods are internal. If a `pub` function has a `proved require`, each program that imports
+// the package has to prove that again, and with it most of the package's lemmas.
 pub type OpenSpan {
   pub readonly start: Boundary,
   pub readonly events: List<Event>,
@@ -118,7 +121,7 @@ pub type OpenSpan {
     }
   }
 
-pub fn OpenSpan.started_by(event: Event) -> OpenSpan {
+internal fn OpenSpan.started_by(event: Event) -> OpenSpan {
   proved require event.role == :start
 
   OpenSpan {
@@ -131,7 +134,7 @@ pub fn OpenSpan.started_by(event: Event) -> OpenSpan {
 
 // A span that was already open when the period began, at `from`. It has yet to use `first`, the
 // event that shows it.
-pub fn OpenSpan.presumed(from: Moment, first: Event) -> OpenSpan {
+internal fn OpenSpan.presumed(from: Moment, first: Event) -> OpenSpan {
   OpenSpan {
     start: Boundary { at: from, basis: :period_edge },
     events: [],
@@ -141,14 +144,14 @@ pub fn OpenSpan.presumed(from: Moment, first: Event) -> OpenSpan {
   }
 }
 
-pub fn OpenSpan.repeat(edit self, start: Event) {
+internal fn OpenSpan.repeat(edit self, start: Event) {
   proved require start.role == :start and not @events.is_empty() and @is_up_to(start.at)
 
   @events.push(start)
 }
 
 // Pauses an active span, or resumes a paused one.
-pub fn OpenSpan.toggle(edit self, event: Event) {
+internal fn OpenSpan.toggle(edit self, event: Event) {
   proved require event.role == if @is_paused { :resume } else { :pause }
   proved require @is_up_to(event.at)
 
@@ -157,7 +160,12 @@ pub fn OpenSpan.toggle(edit self, event: Event) {
   @events.push(event)
 }
 
-pub fn OpenSpan.stopped_by<K: Owned>(take self, take key: K, depth: Size, stop: Event) -> Span<K> {
+internal fn OpenSpan.stopped_by<K: Owned>(
+  take self,
+  take key: K,
+  depth: Size,
+  stop: Event,
+) -> Span<K> {
   proved require stop.role == :stop and @is_up_to(stop.at)
   proved require not (@events.is_empty() and @is_paused)
 
@@ -175,7 +183,12 @@ pub fn OpenSpan.stopped_by<K: Owned>(take self, take key: K, depth: Size, stop: 
   }
 }
 
-pub fn OpenSpan.ended<K: Owned>(take self, take key: K, depth: Size, end: Boundary) -> Span<K> {
+internal fn OpenSpan.ended<K: Owned>(
+  take self,
+  take key: K,
+  depth: Size,
+  end: Boundary,
+) -> Span<K> {
   proved require not end.is_observed() and not @events.is_empty() and @is_up_to(end.at)
 
   @finish_stretch(end.at)

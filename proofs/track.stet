@@ -1,7 +1,4 @@
 // What a track has to keep true from one event to the next, for its result to follow the rules.
-//
-// These aren't claims on the type, since each program that imports the package has to prove those
-// again when it's released.
 part of track
 
 spec fn Track.is_sound(self) -> Bool {
