@@ -116,3 +116,31 @@ END
 
 release_and_run
 expect_no_proofs
+
+# This one has claims that rest on the package's, so its release does prove those again for its key.
+cat > src/main.stet <<'END'
+import local/spans { Event, Pairing, Period, Policy, Role }
+
+data Line { user: Text?, at: Moment, role: Role }
+
+fn sessions(log: [Line], period: Period) -> Pairing<Text?> {
+  claim every span in result.spans { span.active_time() + span.paused_time() == span.length() }
+  claim every index, line in log {
+    result.uses(Event { index, at: line.at, role: line.role }) == 1
+  }
+
+  policy = Policy { second_start: :nest, orphaned_stop: :anomaly, still_open: :until_period_end }
+  spans.pair(log, line => line.user, line => line.at, line => line.role, period, policy)
+}
+
+fn main() {
+  opening = Moment.epoch()
+  log = [Line { user: none, at: opening, role: :start }]
+  for span in sessions(log, Period { from: opening, to: opening + 9s }).spans {
+    Console.print("{span.key else "nobody"}: {span.length()}")
+  }
+}
+END
+
+echo "nobody: 9s" > ../expected
+release_and_run
