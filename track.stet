@@ -2,7 +2,7 @@
 
 part proofs/track, proofs/steps
 
-import ./pairing { Pairing }
+import ./pairing { Anomaly, Pairing }
 import ./policy { Policy }
 import ./rules
 import ./span { Boundary, Event, OpenSpan, Period, Span, are_in_sequence }

@@ -93,6 +93,46 @@ pub proof fn rejection_is_kept<K: Owned>(
   claim is_rightly_rejected(odd, key, after, log, period, policy)
 }
 
+// This span, which is one of `spans`, couldn't have used the event either.
+pub spec fn had_no_use_for<K: Owned>(
+  span: Span<K>,
+  odd: Anomaly,
+  spans: [Span<K>],
+  log: [Event],
+) -> Bool {
+  odd.reason == :outside_period
+    or not was_open_for(span, odd.event, log)
+    or (is_doubled(odd)
+      and (changes_nothing(odd, span.events)
+        or was_any_open(span.key, spans, span.depth + 1, odd.event, log)))
+}
+
+pub proof fn new_spans_keep_rejection<K: Owned>(
+  odd: Anomaly,
+  key: K,
+  before: [Span<K>],
+  after: [Span<K>],
+  log: [Event],
+  period: Period,
+  policy: Policy,
+) {
+  require is_rightly_rejected(odd, key, before, log, period, policy)
+  require has_spans_of(key, before, after)
+  require every span in after {
+    (any was in before { identical(was, span) }) or had_no_use_for(span, odd, after, log)
+  }
+
+  claim is_rightly_rejected(odd, key, after, log, period, policy)
+
+  unfold is_rightly_rejected(odd, key, before, log, period, policy)
+  unfold is_rightly_rejected(odd, key, after, log, period, policy)
+  prove every depth: Int {
+    if was_any_open(key, before, depth, odd.event, log) {
+      was_any_open(key, after, depth, odd.event, log)
+    }
+  }
+}
+
 // An open span's state is that of its latest pause or resume.
 pub proof fn doubling_changes_nothing(span: OpenSpan, odd: Anomaly) {
   about changes_nothing(odd, span.events)

@@ -269,16 +269,43 @@ proof fn ending_keeps_sound<K: Key + Copy + Owned>(
         odd, after.key, after.done.spans, after.log, after.period, after.policy,
       )
     } by {
-      prove rules.is_rightly_rejected(
-        odd, after.key, before.done.spans, after.log, after.period, after.policy,
-      )
-      unfold rules.is_rightly_rejected(
-        odd, after.key, after.done.spans, after.log, after.period, after.policy,
-      )
+      ending_keeps_rejection(before, after, end, odd)
     }
 
     prove after.has_sound_result()
   }
+}
+
+// This is a lemma of its own so that the search is short for any key. slow/keys.sh tries several.
+proof fn ending_keeps_rejection<K: Key + Copy + Owned>(
+  before: Track<K>,
+  after: Track<K>,
+  end: Boundary,
+  odd: Anomaly,
+) {
+  require after.open.is_empty() and after.has_ended_spans(before, end)
+  require before.has_placed_events() and before.has_placed_doubles()
+  require before.done.anomalies.has(odd)
+  require rules.is_rightly_rejected(
+    odd, before.key, before.done.spans, before.log, before.period, before.policy,
+  )
+
+  claim rules.is_rightly_rejected(
+    odd, after.key, after.done.spans, after.log, after.period, after.policy,
+  )
+
+  prove every depth: Int {
+    if before.had_begun_at(depth, odd.event) and rules.is_doubled(odd) {
+      rules.was_any_open(after.key, after.done.spans, depth, odd.event, after.log)
+        or every span in after.done.spans {
+          not (is_end_of(span, before.open, end) and rules.was_open_for(span, odd.event, after.log))
+        }
+    }
+  }
+
+  rules.new_spans_keep_rejection(
+    odd, after.key, before.done.spans, after.done.spans, after.log, after.period, after.policy,
+  )
 }
 
 // The events of some open spans have been rejected, and nothing else has changed.
