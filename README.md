@@ -121,6 +121,6 @@ The proofs are checked for three kinds of key: an Int, a Text, and a record that
 - What happens within a span that's dropped: which of its pauses and resumes were doubled, and that it hadn't timed out.
 - The order of spans that start together, and that a pause and a resume at one moment divide a stretch where a repeated start doesn't.
 
-Examples cover these, and all but the dividing of stretches is compared with a separate model that ticks through each second. The comparison runs on every order of five events and on generated logs, which are also moved to other times and scaled down to a microsecond, or have hundreds of events at one moment. Tuple and record keys are compared with Text ones.
+Examples cover these. The dividing of stretches is also checked against each span's own events, and the rest against a separate model that ticks through each second. Both checks run on every order of five events and on generated logs, which are also moved to other times and scaled down to a microsecond, or have hundreds of events at one moment. Tuple and record keys are compared with Text ones.
 
 test/importer.sh releases two programs that import the package, one of which is the example above, and checks what they print.

@@ -105,6 +105,8 @@ fn check(log: [Line], policy: Policy, scale: Scale = whole_seconds) {
     if policy.max_length is some(limit) { expect earlier.length() <= scale.duration(limit) }
   }
 
+  for span in pairing.spans { check_stretches(span) }
+
   // An anomaly changes no span. The events of a dropped span stay, since others may be nested in
   // it.
   var rest = List<Line>()
@@ -116,6 +118,16 @@ fn check(log: [Line], policy: Policy, scale: Scale = whole_seconds) {
 
   expect scale.pair(rest, policy).spans.map(span => scale.shape(span))
     == pairing.spans.map(span => scale.shape(span))
+}
+
+// The model can't see where one stretch meets the next. Each pause and resume divides a span, and
+// nothing else does.
+fn check_stretches(span: Span<Text>) {
+  toggles = span.events.filter(event => event.role is :pause | :resume).map(event => event.at)
+  var cuts = [span.start.at] + toggles + [span.end.at]
+  cuts.dedup()
+  expect (span.active + span.paused).sorted_by(stretch => stretch.from)
+    == List.filled_by(cuts.size - 1, i => Period { from: cuts[i], to: cuts[i + 1] })
 }
 
 // Pairs a log that's in the model's seconds, after moving it and the timeouts to this scale.
