@@ -108,6 +108,7 @@ For every log, period and policy:
 **Anomalies**
 - The reason is `:outside_period` exactly when the event is outside. A start within the period is always used by a span, unless the policy drops open spans.
 - An event is `:not_started` or `:never_stopped` only if none of its key's spans was open when it came. No event is `:not_started` after a `:never_stopped` one of its key, or when the policy should have presumed a span for it, and a stop is never `:never_stopped`.
+- A `:never_stopped` event is less than `max_length` before the period's end, and its key has some event less than `max_silence` before that end. Unless spans nest, no span of its key uses a later event, and under `:restart` no later start is dropped too.
 - If a span was open for an event that's `:already_paused` or `:not_paused`, the innermost such span was already in that state.
 
 Pairing also ends and doesn't panic, provided that your three functions do the same.
@@ -118,7 +119,7 @@ The proofs are checked for three kinds of key: an Int, a Text, and a record that
 - The exact depths. It's proved only that they're 0 without nesting, and greater for an inner span.
 - That a doubled pause or resume is always listed, and not used by its span, and that one with no open span is called `:not_started`.
 - That a span is presumed only for its key's first event.
-- What happens within a span that's dropped: which of its pauses and resumes were doubled, and that it hadn't timed out.
+- The finer points of a span that's dropped: which of its pauses and resumes were doubled, that it had no silence that was too long before its last event, and that its timeouts count from a presumed start and only from events that were used.
 - The order of spans that start together, and that a pause and a resume at one moment divide a stretch where a repeated start doesn't.
 
 Examples cover these. The dividing of stretches is also checked against each span's own events, and the rest against a separate model that ticks through each second. Both checks run on every order of five events and on generated logs, which are also moved to other times and scaled down to a microsecond, or have hundreds of events at one moment. Tuple and record keys are compared with Text ones.

@@ -74,6 +74,16 @@ pub fn pair_harmlessly(log: [(Job, Moment, Role)], period: Period, policy: Polic
     }
   }
 
+  // Unless spans nest, a run isn't thrown away as unfinished if its key has a later span.
+  claim every odd in result.anomalies {
+    (job, at, _) = log[odd.event.index]
+    every span in result.spans {
+      if odd.reason == :never_stopped and policy.second_start != :nest and span.key == job {
+        span.start.at <= at
+      }
+    }
+  }
+
   // A span never outlasts `max_length`.
   claim if policy.max_length is some(limit) {
     every span in result.spans { span.length() <= limit }

@@ -164,8 +164,10 @@ pub spec fn agrees_with_log<K: Owned>(
     and every odd in pairing.anomalies {
       if log.has(odd.event) {
         is_rightly_rejected(odd, key, pairing.spans, log, period, policy)
+          and (odd.reason != :never_stopped
+            or lasted_to_end(odd.event, key, pairing.spans, log, period, policy))
           and every later in pairing.anomalies {
-            not log.has(later.event) or are_consistent(odd, later)
+            not log.has(later.event) or are_consistent(odd, later, policy)
           }
       }
     }
@@ -234,11 +236,35 @@ pub spec fn shows_presumed_span<K: Owned>(
     }
 }
 
-// A span that's dropped was open to the period's end, so no later event of its key lacks a start.
-pub spec fn are_consistent(earlier: Anomaly, later: Anomaly) -> Bool {
+// The span that had this event was still open at the period's end. No timeout had run out, and
+// only a nested span could begin after it.
+pub spec fn lasted_to_end<K: Owned>(
+  dropped: Event,
+  key: K,
+  spans: [Span<K>],
+  log: [Event],
+  period: Period,
+  policy: Policy,
+) -> Bool {
+  (any heard in log {
+    heard.at <= period.to and policy.is_running_at(dropped.at, heard.at, period.to)
+  })
+    and every span in spans {
+      if identical(span.key, key) and policy.second_start != :nest {
+        every event in span.events { not dropped.precedes(event) }
+      }
+    }
+}
+
+// A span that's dropped was open to the period's end, so no later event of its key lacks a start,
+// and none restarted it.
+pub spec fn are_consistent(earlier: Anomaly, later: Anomaly, policy: Policy) -> Bool {
+  is_restart = later.reason == :never_stopped
+    and later.event.role == :start
+    and policy.second_start == :restart
   not (earlier.reason == :never_stopped
-    and later.reason == :not_started
-    and earlier.event.precedes(later.event))
+    and earlier.event.precedes(later.event)
+    and (later.reason == :not_started or is_restart))
 }
 
 // When `user` got each of its events, `other` wasn't open, or was around it.

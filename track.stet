@@ -182,7 +182,7 @@ fn Track.end_open(edit self, end: Boundary) {
 }
 
 fn Track.reject_open(edit self) {
-  proved require @policy.still_open == :anomaly
+  proved require @policy.still_open == :anomaly and @has_time_left()
   claim @open.is_empty() and @has_same_events(old self)
   claim if (old self).is_sound() { @has_sound_result() }
 
@@ -230,6 +230,11 @@ spec fn Track.is_in_time(self, now: Moment) -> Bool {
   @last_used <= now <= @period.to
     and (@open.is_empty() or @policy.allows_length(@open[0].start.at, now))
     and (@open.is_empty() or @policy.allows_silence(@last_used, now))
+}
+
+// No timeout ends the open spans within the period.
+spec fn Track.has_time_left(self) -> Bool {
+  @open.is_empty() or @policy.is_running_at(@open[0].start.at, @last_used, @period.to)
 }
 
 // How many times an event appears, in the open spans and in what's done.

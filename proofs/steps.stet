@@ -319,6 +319,22 @@ spec fn Track.has_dropped_spans(self, before: Track<K>) -> Bool {
 }
 
 proof fn dropping_keeps_sound<K: Key + Copy + Owned>(before: Track<K>, after: Track<K>) {
-  require after.has_dropped_spans(before)
+  require after.has_dropped_spans(before) and before.has_time_left()
   claim if before.is_sound() { after.has_sound_result() }
+
+  if before.is_sound() and not before.open.is_empty() {
+    unfold before.is_sound()
+    prove rules.has_event_at(before.log, before.last_used)
+    prove every open in before.open {
+      every event in open.events {
+        rules.lasted_to_end(
+          event, after.key, after.done.spans, after.log, after.period, after.policy,
+        )
+      }
+    }
+
+    prove every odd in after.done.anomalies {
+      every later in after.done.anomalies { rules.are_consistent(odd, later, after.policy) }
+    }
+  }
 }

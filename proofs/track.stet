@@ -37,7 +37,7 @@ spec fn Track.is_well_nested(self) -> Bool {
 // `last_used` is the time of an event, which is in the innermost open span or in a finished one.
 spec fn Track.knows_last_used(self) -> Bool {
   (every span in @done.spans {
-    every event in span.events { event.at <= @last_used }
+    every event in span.events { event.at <= @last_used and @log.has(event) }
   })
     and if @open.last() is some(innermost) {
       rules.has_event_at(innermost.events, @last_used)
