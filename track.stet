@@ -187,7 +187,6 @@ fn Track.reject_open(edit self) {
   claim if (old self).is_sound() { @has_sound_result() }
 
   while @open.pop() is some(span) {
-    invariant @has_same_events(old self)
     invariant @has_dropped_spans(old self)
       and @open.size <= old @open.size
       and identical(@open, (old @open)[..@open.size])

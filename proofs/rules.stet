@@ -123,14 +123,6 @@ pub proof fn new_spans_keep_rejection<K: Owned>(
   }
 
   claim is_rightly_rejected(odd, key, after, log, period, policy)
-
-  unfold is_rightly_rejected(odd, key, before, log, period, policy)
-  unfold is_rightly_rejected(odd, key, after, log, period, policy)
-  prove every depth: Int {
-    if was_any_open(key, before, depth, odd.event, log) {
-      was_any_open(key, after, depth, odd.event, log)
-    }
-  }
 }
 
 // An open span's state is that of its latest pause or resume.

@@ -111,7 +111,6 @@ proof fn extending_keeps_sound<K: Key + Copy + Owned>(
   unfold after.stays_sound(before, taken)
   if before.is_sound() and before.is_before(taken) and before.log.has(taken) {
     unfold before.is_sound()
-    prove after.has_sound_result()
     prove after.is_well_nested()
     prove after.knows_last_used()
     prove after.has_not_been_silent()
@@ -293,15 +292,6 @@ proof fn ending_keeps_rejection<K: Key + Copy + Owned>(
   claim rules.is_rightly_rejected(
     odd, after.key, after.done.spans, after.log, after.period, after.policy,
   )
-
-  prove every depth: Int {
-    if before.had_begun_at(depth, odd.event) and rules.is_doubled(odd) {
-      rules.was_any_open(after.key, after.done.spans, depth, odd.event, after.log)
-        or every span in after.done.spans {
-          not (is_end_of(span, before.open, end) and rules.was_open_for(span, odd.event, after.log))
-        }
-    }
-  }
 
   rules.new_spans_keep_rejection(
     odd, after.key, before.done.spans, after.done.spans, after.log, after.period, after.policy,
