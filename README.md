@@ -49,7 +49,7 @@ demo/main.stet is a longer example, which reads a log from text.
 
 ## What you pass
 - **Events** of any type, in any order. Those of one key that have the same time are taken in the order given.
-- **Three pure functions,** for an event's key, its time and its role, which is `:start`, `:pause`, `:resume` or `:stop`. The key can be anything that a Map's can. Filter out other kinds of event first.
+- **Three pure functions,** for an event's key, its time and its role, which is `:start`, `:pause`, `:resume` or `:stop`. The key can be anything that a Map's can, if it owns its data, so for a Str write `line => copy line.machine`. Filter out other kinds of event first.
 - **The period** that the log covers, including both ends. Events outside it are anomalies. For times from outside your program, `Period.between(from, to)` returns none if they're backward.
 - **A policy.** Its first three fields have no defaults.
 
@@ -109,7 +109,7 @@ For every log, period and policy:
 - The reason is `:outside_period` exactly when the event is outside. A start within the period is always used by a span, unless the policy drops open spans.
 - An event is `:not_started` or `:never_stopped` only if none of its key's spans was open when it came. No event is `:not_started` after a `:never_stopped` one of its key, or when the policy should have presumed a span for it, and a stop is never `:never_stopped`.
 - A `:never_stopped` event is less than `max_length` before the period's end, and its key has some event less than `max_silence` before that end. Unless spans nest, no span of its key uses a later event, and under `:restart` no later start is dropped too.
-- If a span was open for an event that's `:already_paused` or `:not_paused`, the innermost such span was already in that state.
+- If a span was open for an event that's `:already_paused` or `:not_paused`, the last pause or resume that the innermost such span had used was of the same kind, or the event is a resume and the span had used neither.
 
 Pairing also ends and doesn't panic, provided that your three functions do the same.
 
@@ -118,10 +118,10 @@ The proofs are checked for three kinds of key: an Int, a Text, and a record that
 ## What's only tested
 - The exact depths. It's proved only that they're 0 without nesting, and greater for an inner span.
 - That a doubled pause or resume is always listed, and not used by its span, and that one with no open span is called `:not_started`.
-- That a span is presumed only for its key's first event.
+- That a span is presumed only for its key's first event, and so that a resume which shows a presumed span is never called `:not_paused`.
 - The finer points of a span that's dropped: which of its pauses and resumes were doubled, that it had no silence that was too long before its last event, and that its timeouts count from a presumed start and only from events that were used.
 - The order of spans that start together, and that a pause and a resume at one moment divide a stretch where a repeated start doesn't.
 
 Examples cover these. The dividing of stretches is also checked against each span's own events, and the rest against a separate model that ticks through each second. Both checks run on every order of five events and on generated logs, which are also moved to other times and scaled down to a microsecond, or have hundreds of events at one moment. Tuple and record keys are compared with Text ones.
 
-test/importer.sh releases two programs that import the package, one of which is the example above, and checks what they print.
+test/importer.sh releases four programs that import the package, one of which is the example above, and checks what they print. A program that claims nothing about its spans has none of the package's claims to prove. One that does proves them again for its own key, which is tried for nine kinds of key in slow/keys.sh. The gate doesn't run that, so run it after changing a proof.
