@@ -1,12 +1,7 @@
 # Notes
 
 ## Open questions
-- **Should events outside the period inform the spans inside it?** Today they don't: each is an `outside_period` anomaly. So a key that started before the period and stopped after it gets no span. To get one, widen the period. And `:from_period_start` presumes an active span whatever came before: for the period 0 to 100, a stop at 90 gives 90 active seconds even if the key had stopped or paused at -10. The alternative is to carry each key's state into the period, and cut its spans at the edges.
-- **Does the period include its end?** Today it includes both ends, so that a log's first and last times can be passed as they are. An event on the border of two adjacent periods is seen in both, but no time is counted twice.
-- **Does a pause in a nested span pause the spans around it?** Today it doesn't. An event belongs to one span, the innermost, and the outer ones keep the state that they had.
-- **What does a timeout count from, and where does it end a span?** The spec doesn't say, so there's one from the start and one from the last event. Both run during pauses, and both end the span when they run out, so the time up to then is counted. So a pause longer than `max_silence` loses the rest of its run. And with `:until_last_event` and a `max_silence` of 50, a lone start at 50 counts for 50 seconds in the period 0 to 100, and one at 51 for none. The alternative is to end a silent span at its last event.
 - **Should a start at the very moment of a timeout begin a new span?** Today it's in time, like any event, so under `:repeat` or `:nest` it joins the span that's about to end. With a `max_length` of 20, "start 10, start 30, stop 35" loses the run from 30 to 35. A daily job that has a `max_length` of 24h meets this after each lost stop. The alternative is to time out first if the event is a start.
-- **Should a stop go before a start that has the same time?** Today ties are taken in the order given. So where one run stops just as the next starts, a log that's newest first has them the wrong way around, and the second run takes no time. Such a log has to be reversed first. The alternative is to take the stop first whenever a span is open.
 
 ## Rules that must always hold
 1. No event is lost or counted twice: each is used by exactly one span, or listed once as an anomaly.
@@ -20,6 +15,11 @@
 9. No span outlasts `max_length` or `max_silence`, and none is said to have timed out unless one of them ran out at that very time.
 
 ## Other rules
+- The period is the whole time that the log covers. An event outside it is an anomaly, and informs nothing, not even whether a span is presumed.
+- The period includes both ends.
+- Events that tie stay in the order given, since a stop and a start at one moment may be two runs back to back, or one that took no time.
+- A pause belongs to the innermost span alone. Those around it keep the state that they had.
+- Both timeouts run during pauses, and end a span at the deadline, so the time up to then is counted.
 - A stretch that takes no time is left out. A pause and a resume at the same moment still divide the active stretch in two.
 - A repeated start doesn't resume a paused span.
 - A nested span begins active, even inside a paused one.

@@ -48,15 +48,16 @@ kiln: not_started
 demo/main.stet is a longer example, which reads a log from text.
 
 ## What you pass
-- **Events** of any type, in any order. Those of one key that have the same time are taken in the order given.
+- **Events** of any type, in any order. Those of one key that have the same time are taken in the order given, so reverse a log that's newest first. Otherwise, where one run stops just as the next starts, the two events are taken the wrong way around.
 - **Three pure functions,** for an event's key, its time and its role, which is `:start`, `:pause`, `:resume` or `:stop`. The key can be anything that a Map's can, if it owns its data, so for a Str write `line => copy line.machine`. Filter out other kinds of event first.
-- **The period** that the log covers, including both ends. Events outside it are anomalies. For times from outside your program, `Period.between(from, to)` returns none if they're backward.
+- **The period,** which is the whole time that the log covers, including both ends. For times from outside your program, `Period.between(from, to)` returns none if they're backward.
+  - Events outside it are anomalies, and inform nothing. So passing a part of that time, such as one shift, loses the runs that cross its edges. For the period 0 to 100, a run from -10 to 110 gets no span. For a shift's totals, pair the whole log, and then cut its stretches to the shift.
 - **A policy.** Its first three fields have no defaults.
 
 | Field | Choice | What happens |
 |-|-|-|
 | `second_start` | `:restart` | The open span ends there, and a new one begins. |
-| | `:nest` | A new span begins inside the open one, and gets the key's events until it stops. |
+| | `:nest` | A new span begins inside the open one, and gets the key's events until it stops. A pause belongs to the innermost span alone, and doesn't pause those around it. |
 | | `:repeat` | The open span uses the start, and is otherwise unchanged. |
 | `orphaned_stop` | `:anomaly` | A stop, pause or resume with no open span is an anomaly. |
 | | `:from_period_start` | If it's the key's first event in the period, its span has been open since the period began. Otherwise it's an anomaly. |
@@ -66,7 +67,9 @@ demo/main.stet is a longer example, which reads a log from text.
 | `max_length` | a Duration above 0, or none | A span ends this long after its start. |
 | `max_silence` | a Duration above 0, or none | A span ends this long after the last event that a span of its key used. |
 
-A timeout also ends any spans nested in the one that timed out. NOTES.md has the finer rules.
+Both timeouts run during pauses, so `max_silence` must be at least as long as the longest pause that a run should survive. They end a span at the deadline, and not at its last event, so the time up to then is counted. A timeout also ends any spans nested in the one that timed out.
+
+NOTES.md has the finer rules.
 
 ## What you get
 `pairing.spans` is in order of the spans' starts. Each has:

@@ -30,6 +30,13 @@ test "a span that started before the period is presumed only from the period's s
     == ["a 0(period_edge)..30 [1]", "0 outside_period"]
 }
 
+test "events outside the period inform nothing" {
+  expect outline(pair_log("a start -10, a stop 110", presume))
+    == ["0 outside_period", "1 outside_period"]
+  expect outline(pair_log("a stop -10, a stop 90", presume))
+    == ["a 0(period_edge)..90 [1]", "0 outside_period"]
+}
+
 test "a span that's still open is ended or dropped, as requested" {
   log = "a start 10, a pause 20, a resume 30"
   expect outline(pair_log(log)) == ["a 10..100(period_edge) [0, 1, 2]"]

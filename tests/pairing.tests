@@ -27,6 +27,14 @@ test "events with the same time are taken in the order given" {
     == ["a 10..100(period_edge) [1]", "0 not_started"]
 }
 
+test "a log that's newest first has to be reversed" {
+  log = parse("a stop 30, a start 20, a stop 20, a start 10")
+  expect outline(pair_lines(log.reversed(), period(0, 100)))
+    == ["a 10..20 [0, 1]", "a 20..30 [2, 3]"]
+  expect outline(pair_lines(log, period(0, 100)))
+    == ["a 10..20(restart) [3]", "a 20..20 [1, 2]", "0 not_started"]
+}
+
 test "spans that start together, and anomalies, are listed in the order given" {
   expect outline(pair_log("a stop 9, b stop 8, a stop 7, b start 10, a start 10")) == [
     "b 10..100(period_edge) [3]",

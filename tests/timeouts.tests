@@ -22,6 +22,13 @@ test "each event that a span uses puts off the silence timeout, and an anomaly d
     == ["a 10..36(timeout) [0, 1, 2]", "3 already_paused", "4 not_started"]
 }
 
+test "a run survives a pause only if that's no longer than max_silence" {
+  expect outline(pair_log("a start 10, a pause 15, a resume 25, a stop 30", quiet))
+    == ["a 10..30 [0, 1, 2, 3]"]
+  expect outline(pair_log("a start 10, a pause 15, a resume 26, a stop 30", quiet))
+    == ["a 10..25(timeout) [0, 1]", "2 not_started", "3 not_started"]
+}
+
 test "the earlier of the two timeouts ends the span" {
   both = Policy { ..usual, max_length: 20s, max_silence: 10s }
   expect outline(pair_log("a start 10, b start 10, b pause 18, b resume 26", both))
