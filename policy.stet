@@ -54,8 +54,13 @@ pub spec fn Policy.allows_silence(self, from: Moment, to: Moment) -> Bool {
   if @max_silence is some(longest) { to - from <= longest } else { true }
 }
 
+// `max_length` hasn't run out by `now`.
+pub spec fn Policy.has_length_left(self, started: Moment, now: Moment) -> Bool {
+  if @max_length is some(longest) { now - started < longest } else { true }
+}
+
 // Neither timeout has run out by `now`.
 pub spec fn Policy.is_running_at(self, started: Moment, last_used: Moment, now: Moment) -> Bool {
-  (if @max_length is some(longest) { now - started < longest } else { true })
+  @has_length_left(started, now)
     and if @max_silence is some(longest) { now - last_used < longest } else { true }
 }

@@ -84,6 +84,13 @@ pub fn pair_harmlessly(log: [(Job, Moment, Role)], period: Period, policy: Polic
     }
   }
 
+  // A start is never wasted on a span that times out at that very moment.
+  claim every span in result.spans {
+    every event in span.events {
+      not (event.role == :start and span.end.basis == :timeout and event.at == span.end.at)
+    }
+  }
+
   // A span never outlasts `max_length`.
   claim if policy.max_length is some(limit) {
     every span in result.spans { span.length() <= limit }

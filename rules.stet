@@ -31,6 +31,9 @@ pub spec fn fits_policy<K: Owned>(span: Span<K>, period: Period, policy: Policy)
     and (span.depth == 0 or policy.second_start == :nest)
     and began_by_policy(span.start, span.events, period, policy)
     and ended_by_policy(span.end, period, policy)
+    and every event in span.events {
+      event.role != :start or policy.has_length_left(span.start.at, event.at)
+    }
 }
 
 // A start is only ever inferred at the period's start, and a span only uses a second one as a

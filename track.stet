@@ -29,6 +29,12 @@ type Track<K: Key + Copy + Owned> {
     @open[0].start.at <= span.start.at
       and rules.began_by_policy(span.start, span.events, @period, @policy)
   }
+  // No span takes in a start, as a repeat or as a nested span, as its `max_length` runs out.
+  claim every span in @open {
+    every event in span.events {
+      event.role != :start or @policy.has_length_left(@open[0].start.at, event.at)
+    }
+  }
   claim every span in @done.spans { rules.fits_policy(span, @period, @policy) }
   claim every span in @done.spans { span.key == @key and span.is_within(@period) }
   claim every odd in @done.anomalies { odd.is_justified(@period, @policy) }

@@ -77,6 +77,31 @@ test "every order of five events of one key" {
   }
 }
 
+type TimeOfDay = Duration where 0s <= it <= 24h
+
+// Each day has the time of its stop, or none if that was lost.
+test "a daily job has a span for each day, whichever stops are lost" (
+  days: List<TimeOfDay?>,
+  choices: Choices,
+) {
+  var log = List<Line>(), expected = List<(Moment, Duration, Bool)>()
+  for day, stop in days {
+    began = at(0) + 24h * day
+    log.push(Line { machine: "a", at: began, role: :start })
+    if stop is some(length) {
+      log.push(Line { machine: "a", at: began + length, role: :stop })
+    }
+
+    expected.push((began, stop else 24h, stop is not none))
+  }
+
+  policy = Policy { ..choices.policy(), max_length: 24h, max_silence: each(none, 24h) }
+  pairing = pair_lines(log, Period { from: at(0), to: at(0) + 24h * days.size }, policy)
+  expect pairing.spans.map(span => (span.start.at, span.active_time(), span.end.is_observed()))
+    == expected
+  expect pairing.anomalies.is_empty() and pairing.spans.all(span => span.depth == 0)
+}
+
 fn log_of(entries: [(Name, Second, Role)]) -> List<Line> {
   entries.map(((name, second, role)) => Line { machine: name.name, at: at(second), role })
 }

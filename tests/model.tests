@@ -54,8 +54,7 @@ fn watch(name: Str, log: [Line], from: Int, to: Int, policy: Policy) -> Outcome 
       if line.machine == name and line.at.seconds() == now { machine.hear(index, line, policy) }
     }
 
-    if machine.running.any(open => has_lasted(open.run.start.0, now, policy.max_length))
-        or has_lasted(machine.heard, now, policy.max_silence) {
+    if machine.has_run_too_long(now, policy) or has_lasted(machine.heard, now, policy.max_silence) {
       machine.end_all(now, :timeout)
     }
 
@@ -86,10 +85,15 @@ fn has_lasted(since: Int, now: Int, timeout: Duration?) -> Bool {
   timeout is some(limit) and now - since >= limit.seconds()
 }
 
+fn Machine.has_run_too_long(self, now: Int, policy: Policy) -> Bool {
+  @running.any(open => has_lasted(open.run.start.0, now, policy.max_length))
+}
+
 fn Machine.hear(edit self, index: Int, line: Line, policy: Policy) {
   now = line.at.seconds()
   if line.role == :start {
     if policy.second_start == :restart { @end_all(now, :restart) }
+    if @has_run_too_long(now, policy) { @end_all(now, :timeout) }
     if @running.is_empty() or policy.second_start == :nest {
       run = Run { machine: @name, start: (now, :observed), depth: @running.size }
       @running.push(Running { run })
