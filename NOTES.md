@@ -1,7 +1,7 @@
 # Notes
 
 ## Open questions
-- **Should a start at the very moment of a timeout begin a new span?** Today it's in time, like any event, so under `:repeat` or `:nest` it joins the span that's about to end. With a `max_length` of 20, "start 10, start 30, stop 35" loses the run from 30 to 35. A daily job that has a `max_length` of 24h meets this after each lost stop. The alternative is to time out first if the event is a start.
+None.
 
 ## Rules that must always hold
 1. No event is lost or counted twice: each is used by exactly one span, or listed once as an anomaly.
@@ -13,6 +13,7 @@
 7. The time from a span's pause to its next resume is never counted as active, and no time is counted as paused without a pause or a resume to show it.
 8. A stop is never thrown away while its key has a span open.
 9. No span outlasts `max_length` or `max_silence`, and none is said to have timed out unless one of them ran out at that very time.
+10. A span never takes in a start, as a repeat or as a nested span, at the moment when its `max_length` runs out.
 
 ## Other rules
 - The period is the whole time that the log covers. An event outside it is an anomaly, and informs nothing, not even whether a span is presumed.
@@ -26,6 +27,8 @@
 - A span that's presumed from the period's start was paused until its first event if that's a resume, and otherwise active.
 - At most one span of a key is presumed, even with nesting, where a second unmatched stop might belong to an outer span. That stop is an anomaly.
 - If an open span is dropped by `still_open: :anomaly`, the spans that stopped inside it are kept, with the depths that they had.
-- An event at the very moment that a timeout runs out is in time. A timeout that runs out exactly at the period's end counts as a timeout.
+- Under `:repeat` and `:nest`, a start at the very moment that an open span's `max_length` runs out begins a new span at depth 0. The old one times out first, with any nested in it, even if it was presumed or paused, or `max_silence` runs out too. Events at that moment that are listed after the start go to the new span. Under `:restart`, the old span's end is a `:restart`.
+- Any other event at the very moment that a timeout runs out is in time. That includes a start when only `max_silence` runs out, since a heartbeat that comes on the dot must keep its span alive.
+- A timeout that runs out exactly at the period's end counts as a timeout.
 - A doubled pause or resume changes no span, and so doesn't put off `max_silence`. A repeated start does.
 - No span is presumed from the period's start if it would have timed out before the key's first event.

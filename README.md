@@ -69,6 +69,8 @@ demo/main.stet is a longer example, which reads a log from text.
 
 Both timeouts run during pauses, so `max_silence` must be at least as long as the longest pause that a run should survive. They end a span at the deadline, and not at its last event, so the time up to then is counted. A timeout also ends any spans nested in the one that timed out.
 
+An event at the very moment of a timeout is in time, with one exception. Under `:repeat` and `:nest`, a start that comes just as `max_length` runs out begins a new span, and the old one times out first. A start even slightly earlier still repeats or nests, since the log can't say what it meant, and its run is then cut off with the old span. So if every start in your log is a fresh run, choose `:restart`.
+
 NOTES.md has the finer rules.
 
 ## What you get
@@ -105,7 +107,9 @@ For every log, period and policy:
 - A span lies within the period. A start is only inferred under `:from_period_start`, and is then the period's start.
 - A key's spans overlap only under `:nest`, and then the deeper one lies within the other. A span uses a start after its first event only under `:repeat`.
 - No span is longer than `max_length`. No moment of one is more than `max_silence` after both its start and the last event that a span of its key used.
-- A `:timeout` end is exactly where one of those runs out, counting `max_length` from the start of the span or of one around it.
+- A `:timeout` end is exactly where one of those runs out, counting `max_length` from the start of the span or of one around it. A nested span only times out together with the outermost.
+- A span never takes in a start, as a repeat or as a nested span, at the moment when its `max_length` runs out, and no start is used by a span that times out at that very moment.
+- A span that times out is still open for the events at that moment, except from a start onward, under `:repeat` or `:nest`, when `max_length` has run out.
 - A `:restart` end is at a later start of its key, a `:period_edge` end at the period's end, and a `:last_event` end at the last event that a span of its key used. Each is given only under the policy that asks for it, and the last two only if no timeout had run out by the period's end.
 
 **Anomalies**
@@ -125,6 +129,6 @@ The proofs are checked for three kinds of key: an Int, a Text, and a record that
 - The finer points of a span that's dropped: which of its pauses and resumes were doubled, that it had no silence that was too long before its last event, and that its timeouts count from a presumed start and only from events that were used.
 - The order of spans that start together, and that a pause and a resume at one moment divide a stretch where a repeated start doesn't.
 
-Examples cover these. The dividing of stretches is also checked against each span's own events, and the rest against a separate model that ticks through each second. Both checks run on every order of five events and on generated logs, which are also moved to other times and scaled down to a microsecond, or have hundreds of events at one moment. Tuple and record keys are compared with Text ones.
+Examples cover these. The dividing of stretches is also checked against each span's own events, and the rest against a separate model that ticks through each second. Both checks run on every order of five events and on generated logs, which are also moved to other times and scaled down to a microsecond, or have hundreds of events at one moment. Tuple and record keys are compared with Text ones. Generated logs of a daily job check that each day keeps its own span at depth 0, whichever stops are lost.
 
 test/importer.sh releases four programs that import the package, one of which is the example above, and checks what they print. A program that claims nothing about its spans has none of the package's claims to prove. One that does proves them again for its own key, which is tried for nine kinds of key in slow/keys.sh. The gate doesn't run that, so run it after changing a proof.

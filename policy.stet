@@ -28,7 +28,8 @@ pub data Policy {
   orphaned_stop: OrphanedStop,
   still_open: StillOpen,
   // A span ends when either timeout runs out, along with any that are nested in it. This one counts
-  // from its start.
+  // from its start. A start at that very moment is too late to repeat or nest, and begins a new
+  // span.
   max_length: Timeout? = none,
   // This one counts from the last event that any span of its key used.
   max_silence: Timeout? = none,

@@ -89,6 +89,8 @@ pub fn pair_harmlessly(log: [(Job, Moment, Role)], period: Period, policy: Polic
     every event in span.events {
       not (event.role == :start and span.end.basis == :timeout and event.at == span.end.at)
     }
+  } by {
+    starts_precede_timeout(span, result.spans, period, policy)
   }
 
   // A span never outlasts `max_length`.
@@ -160,6 +162,16 @@ proof fn pauses_are_not_active(span: Span<Job>) {
     now = max(stretch.from, span.events[i - 1].at)
     prove covering(span.active, now) > 0
   }
+}
+
+proof fn starts_precede_timeout(span: Span<Job>, all: [Span<Job>], period: Period, policy: Policy) {
+  require rules.fits_policy(span, period, policy), rules.is_well_timed(span, all, period, policy)
+  require any kept in all { identical(kept, span) }
+  claim every event in span.events {
+    event.role != :start or span.end.basis != :timeout or event.at < span.end.at
+  }
+
+  unfold rules.is_well_timed(span, all, period, policy)
 }
 
 proof fn needs_pause_to_be_paused(span: Span<Job>) {

@@ -106,15 +106,27 @@ pub spec fn has_explained_end<K: Owned>(
 ) -> Bool {
   match span.end.basis {
     :observed | :restart => true
-    :timeout => has_run_too_long(span, spans, policy) or any heard: Moment {
-      is_last_heard(span.key, spans, heard, span.end.at)
-        and policy.max_silence == span.end.at - heard
-    }
+    :timeout => span.start.at < span.end.at
+      and times_out_with_outermost(span, spans)
+      and (has_run_too_long(span, spans, policy) or any heard: Moment {
+        is_last_heard(span.key, spans, heard, span.end.at)
+          and policy.max_silence == span.end.at - heard
+      })
     :period_edge | :last_event => any heard: Moment {
       is_last_heard(span.key, spans, heard, period.to)
         and policy.is_running_at(span.start.at, heard, period.to)
         and span.end.at == if span.end.basis == :last_event { heard } else { period.to }
     }
+  }
+}
+
+// A nested span never times out alone.
+pub spec fn times_out_with_outermost<K: Owned>(span: Span<K>, spans: [Span<K>]) -> Bool {
+  span.depth == 0 or any outer in spans {
+    identical(outer.key, span.key)
+      and outer.depth == 0
+      and is_nested(span, outer)
+      and outer.end == span.end
   }
 }
 
@@ -161,7 +173,7 @@ pub spec fn agrees_with_log<K: Owned>(
     if identical(span.key, key) {
       are_in_sequence(span.events)
         and (span.end.basis != :restart or any start in log { is_restarted_by(span, start) })
-        and every other in pairing.spans { used_as_innermost(span, other, log) }
+        and every other in pairing.spans { used_as_innermost(span, other, log, policy) }
     }
   })
     and every odd in pairing.anomalies {
@@ -177,22 +189,40 @@ pub spec fn agrees_with_log<K: Owned>(
 }
 
 // The span had begun and not yet ended when this event of its key came. `log` has the key's events.
-pub spec fn was_open_for<K: Owned>(span: Span<K>, event: Event, log: [Event]) -> Bool {
-  had_begun(span.start, span.events, event) and not had_ended(span, event, log)
+pub spec fn was_open_for<K: Owned>(
+  span: Span<K>,
+  event: Event,
+  log: [Event],
+  policy: Policy,
+) -> Bool {
+  had_begun(span.start, span.events, event) and not had_ended(span, event, log, policy)
 }
 
 pub spec fn had_begun(start: Boundary, events: [Event], event: Event) -> Bool {
   not start.is_observed() or (events.first() is some(first) and first.precedes(event))
 }
 
-// A timeout still takes an event at its very moment.
-pub spec fn had_ended<K: Owned>(span: Span<K>, event: Event, log: [Event]) -> Bool {
+// A timeout still takes an event at its very moment, unless it has given way to a start by then.
+pub spec fn had_ended<K: Owned>(span: Span<K>, event: Event, log: [Event], policy: Policy) -> Bool {
   match span.end.basis {
     :observed => every own in span.events { not event.precedes(own) }
-    :restart => any start in log { is_restarted_by(span, start) and not event.precedes(start) }
+    :restart => had_started_again(span, event, log)
     :timeout => span.end.at < event.at
+      or (gives_way_to_start(span, policy) and had_started_again(span, event, log))
     :period_edge | :last_event => false
   }
+}
+
+// The event is a start at the span's end, or comes after one.
+pub spec fn had_started_again<K: Owned>(span: Span<K>, event: Event, log: [Event]) -> Bool {
+  any start in log { is_restarted_by(span, start) and not event.precedes(start) }
+}
+
+// The span's timeout goes before a start at that very moment. For a nested span, that's decided by
+// the outermost, which `times_out_with_outermost` requires to be in the result.
+pub spec fn gives_way_to_start<K: Owned>(span: Span<K>, policy: Policy) -> Bool {
+  policy.second_start != :restart
+    and (span.depth > 0 or policy.max_length == span.end.at - span.start.at)
 }
 
 // No span of the anomaly's key could have used it. A doubled pause or resume would have left the
@@ -207,15 +237,14 @@ pub spec fn is_rightly_rejected<K: Owned>(
 ) -> Bool {
   opaque
   is_in_no_span = every span in spans {
-    not (identical(span.key, key) and was_open_for(span, odd.event, log))
+    not (identical(span.key, key) and was_open_for(span, odd.event, log, policy))
   }
 
   match odd.reason {
     :outside_period => true
     :already_paused | :not_paused => every span in spans {
-      if identical(span.key, key) and was_open_for(span, odd.event, log) {
-        changes_nothing(odd, span.events)
-          or was_any_open(key, spans, span.depth + 1, odd.event, log)
+      if identical(span.key, key) and was_open_for(span, odd.event, log, policy) {
+        changes_nothing(odd, span.events) or had_inner_span(span, spans, odd.event, log, policy)
       }
     }
     :not_started => is_in_no_span and not shows_presumed_span(odd.event, key, spans, period, policy)
@@ -271,9 +300,14 @@ pub spec fn are_consistent(earlier: Anomaly, later: Anomaly, policy: Policy) -> 
 }
 
 // When `user` got each of its events, `other` wasn't open, or was around it.
-pub spec fn used_as_innermost<K: Owned>(user: Span<K>, other: Span<K>, log: [Event]) -> Bool {
+pub spec fn used_as_innermost<K: Owned>(
+  user: Span<K>,
+  other: Span<K>,
+  log: [Event],
+  policy: Policy,
+) -> Bool {
   not identical(user.key, other.key) or user.events == other.events or every event in user.events {
-    not was_open_for(other, event, log) or other.depth < user.depth
+    not was_open_for(other, event, log, policy) or other.depth < user.depth
   }
 }
 
@@ -286,6 +320,24 @@ pub spec fn changes_nothing(odd: Anomaly, events: [Event]) -> Bool {
   (latest?.role == :pause) == (odd.reason == :already_paused)
 }
 
+// Given that `span` was open for the event, so was a deeper one. Those that time out together stay
+// open until the same event.
+pub spec fn had_inner_span<K: Owned>(
+  span: Span<K>,
+  spans: [Span<K>],
+  event: Event,
+  log: [Event],
+  policy: Policy,
+) -> Bool {
+  was_any_open(span.key, spans, span.depth + 1, event, log, policy) or any inner in spans {
+    identical(inner.key, span.key)
+      and inner.depth > span.depth
+      and inner.end == span.end
+      and span.end.basis == :timeout
+      and had_begun(inner.start, inner.events, event)
+  }
+}
+
 // A span of the key, at least this deep, was open for the event.
 pub spec fn was_any_open<K: Owned>(
   key: K,
@@ -293,8 +345,9 @@ pub spec fn was_any_open<K: Owned>(
   depth: Int,
   event: Event,
   log: [Event],
+  policy: Policy,
 ) -> Bool {
   any span in spans {
-    identical(span.key, key) and span.depth >= depth and was_open_for(span, event, log)
+    identical(span.key, key) and span.depth >= depth and was_open_for(span, event, log, policy)
   }
 }

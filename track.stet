@@ -94,7 +94,13 @@ fn Track.start(edit self, event: Event) {
   claim @has_gained(old self, event)
   claim @stays_sound(old self, event)
 
-  if @policy.second_start == :restart { @end_open(Boundary { at: event.at, basis: :restart }) }
+  if @policy.second_start == :restart {
+    @end_open(Boundary { at: event.at, basis: :restart })
+  } else if @reaches_max_length(event.at) {
+    // If the start joined a span that's about to time out, the run that it begins would be lost.
+    @end_open(Boundary { at: event.at, basis: :timeout })
+  }
+
   @last_used = event.at
   match @policy.second_start {
     :restart | :nest => {}
@@ -149,9 +155,15 @@ fn Track.deadline(self) -> Moment? {
   @policy.deadline(started, @last_used, @period.to)
 }
 
-// The deadline, if an event at `now` has missed it. One at the deadline itself is in time.
+// The deadline, if an event at `now` has missed it. One at the deadline itself hasn't, though
+// `start` may still end the spans there.
 fn Track.deadline_before(self, now: Moment) -> Moment? {
   if @deadline() is some(at) and at < now { at } else { none }
+}
+
+// `max_length` runs out for the open spans at this very moment.
+fn Track.reaches_max_length(self, now: Moment) -> Bool {
+  @open.first() is some(outermost) and @policy.max_length == now - outermost.start.at
 }
 
 // Settles the spans that are still open at the end of the period.

@@ -2,8 +2,13 @@
 part of rules
 
 // `after` has all of the spans in `before`. Any others are of other keys, or are too late to matter
-// to this one.
-pub spec fn adds_only_later<K: Owned>(span: Span<K>, before: [Span<K>], after: [Span<K>]) -> Bool {
+// to this one, as they all are if it ran too long.
+pub spec fn adds_only_later<K: Owned>(
+  span: Span<K>,
+  before: [Span<K>],
+  after: [Span<K>],
+  policy: Policy,
+) -> Bool {
   (every was in before {
     any kept in after { identical(kept, was) }
   })
@@ -11,7 +16,8 @@ pub spec fn adds_only_later<K: Owned>(span: Span<K>, before: [Span<K>], after: [
       (any was in before { identical(was, other) })
         or not identical(other.key, span.key)
         or span.end.basis is :observed | :restart
-        or (span.end.basis == :timeout and span.end.at < other.start.at)
+        or (span.end.basis == :timeout
+          and (span.end.at < other.start.at or has_run_too_long(span, before, policy)))
     }
 }
 
@@ -24,11 +30,12 @@ pub proof fn timing_is_kept<K: Owned>(
 ) {
   about is_well_timed(span, before, period, policy), is_well_timed(span, after, period, policy)
 
-  require is_well_timed(span, before, period, policy), adds_only_later(span, before, after)
+  require is_well_timed(span, before, period, policy), adds_only_later(span, before, after, policy)
 
   claim is_well_timed(span, after, period, policy)
 
-  if span.end.basis != :observed and span.end.basis != :restart {
+  if span.end.basis is :period_edge | :last_event
+      or (span.end.basis == :timeout and not has_run_too_long(span, before, policy)) {
     until = if span.end.basis == :timeout { span.end.at } else { period.to }
     prove every heard: Moment {
       if is_last_heard(span.key, before, heard, until) {
@@ -99,12 +106,13 @@ pub spec fn had_no_use_for<K: Owned>(
   odd: Anomaly,
   spans: [Span<K>],
   log: [Event],
+  policy: Policy,
 ) -> Bool {
   odd.reason == :outside_period
-    or not was_open_for(span, odd.event, log)
+    or not was_open_for(span, odd.event, log, policy)
     or (is_doubled(odd)
       and (changes_nothing(odd, span.events)
-        or was_any_open(span.key, spans, span.depth + 1, odd.event, log)))
+        or had_inner_span(span, spans, odd.event, log, policy)))
 }
 
 pub proof fn new_spans_keep_rejection<K: Owned>(
@@ -119,7 +127,7 @@ pub proof fn new_spans_keep_rejection<K: Owned>(
   require is_rightly_rejected(odd, key, before, log, period, policy)
   require has_spans_of(key, before, after)
   require every span in after {
-    (any was in before { identical(was, span) }) or had_no_use_for(span, odd, after, log)
+    (any was in before { identical(was, span) }) or had_no_use_for(span, odd, after, log, policy)
   }
 
   claim is_rightly_rejected(odd, key, after, log, period, policy)

@@ -121,6 +121,34 @@ proof fn extending_keeps_sound<K: Key + Copy + Owned>(
   }
 }
 
+// A span that's finished stays well timed when later ones join it. If one begins at the very moment
+// of its timeout, then the outermost span ran too long, and no later event can change that.
+proof fn later_spans_keep_timing<K: Owned>(
+  span: Span<K>,
+  before: [Span<K>],
+  after: [Span<K>],
+  period: Period,
+  policy: Policy,
+) {
+  require rules.is_well_timed(span, before, period, policy)
+  require any was in before { identical(was, span) }
+  require every was in before {
+    any kept in after { identical(kept, was) }
+  }
+
+  require every other in after {
+    (any was in before { identical(was, other) }) or every was in before {
+      was.end.is_observed() or is_over_by(was, other.start.at, policy)
+    }
+  }
+
+  claim rules.is_well_timed(span, after, period, policy)
+
+  unfold rules.is_well_timed(span, before, period, policy)
+  prove rules.adds_only_later(span, before, after, policy)
+  rules.timing_is_kept(span, before, after, period, policy)
+}
+
 // The event has stopped the innermost span, or one that was presumed.
 spec fn Track.has_stopped(self, before: Track<K>, taken: Event) -> Bool {
   identical(self, Track { ..before, open: @open, done: @done, last_used: taken.at })
@@ -153,6 +181,12 @@ proof fn stopping_keeps_sound<K: Key + Copy + Owned>(
   unfold after.stays_sound(before, taken)
   if before.is_sound() and before.is_before(taken) and before.log.has(taken) {
     unfold before.is_sound()
+    prove every span in before.done.spans {
+      rules.is_well_timed(span, after.done.spans, after.period, after.policy)
+    } by {
+      later_spans_keep_timing(span, before.done.spans, after.done.spans, after.period, after.policy)
+    }
+
     prove rules.has_spans_of(after.key, before.done.spans, after.done.spans)
     prove every odd in after.done.anomalies {
       rules.is_rightly_rejected(
@@ -222,9 +256,16 @@ spec fn Track.may_end(self, end: Boundary) -> Bool {
 
 // The open spans will be over by the time of `next`, if they're given this end.
 spec fn Track.ends_before(self, end: Boundary, next: Event) -> Bool {
-  end.basis != :observed
-    and is_over_by(end, next.at)
-    and (end.basis != :restart or (next.role == :start and next.at == end.at and @log.has(next)))
+  starts_there = next.role == :start and next.at == end.at and @log.has(next)
+  match end.basis {
+    :restart => starts_there
+    :timeout => end.at < next.at
+      or (starts_there
+        and @policy.second_start != :restart
+        and not @open.is_empty()
+        and @policy.max_length == end.at - @open[0].start.at)
+    :observed | :period_edge | :last_event => false
+  }
 }
 
 proof fn ending_keeps_sound<K: Key + Copy + Owned>(
@@ -239,7 +280,7 @@ proof fn ending_keeps_sound<K: Key + Copy + Owned>(
     prove every span in before.done.spans {
       rules.is_well_timed(span, after.done.spans, after.period, after.policy)
     } by {
-      rules.timing_is_kept(span, before.done.spans, after.done.spans, after.period, after.policy)
+      later_spans_keep_timing(span, before.done.spans, after.done.spans, after.period, after.policy)
     }
 
     prove every span in after.done.spans {

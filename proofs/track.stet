@@ -24,7 +24,7 @@ spec fn Track.is_well_nested(self) -> Bool {
       and (every event in open.events { @log.has(event) })
       and (every outer in 0..depth { @open[outer].start.at <= open.start.at })
       and every span in @done.spans {
-        is_over_by(span.end, open.start.at)
+        is_over_by(span, open.start.at, @policy)
           or (@policy.second_start == :nest
             and span.end.is_observed()
             and span.depth > depth
@@ -68,7 +68,7 @@ spec fn Track.has_placed_events(self) -> Bool {
       odd.reason != :not_started or not rules.had_begun(open.start, open.events, odd.event)
     })
       and every event in open.events {
-        (every span in @done.spans { not rules.was_open_for(span, event, @log) })
+        (every span in @done.spans { not rules.was_open_for(span, event, @log, @policy) })
           and every inner in depth + 1..@open.size {
             not rules.had_begun(@open[inner].start, @open[inner].events, event)
           }
@@ -99,7 +99,7 @@ spec fn Track.has_placed_doubles(self) -> Bool {
           not @had_begun_at(depth, odd.event)
             or rules.changes_nothing(odd, open.events)
             or @had_begun_at(depth + 1, odd.event)
-            or rules.was_any_open(@key, @done.spans, depth + 1, odd.event, @log)
+            or rules.was_any_open(@key, @done.spans, depth + 1, odd.event, @log, @policy)
         }
     }
   }
@@ -116,18 +116,17 @@ spec fn Track.is_before(self, next: Event) -> Bool {
   })
     and (every odd in @done.anomalies { odd.event.precedes(next) })
     and every span in @done.spans {
-      rules.had_ended(span, next, @log)
-        and is_over_by(span.end, next.at)
+      rules.had_ended(span, next, @log, @policy)
+        and is_over_by(span, next.at, @policy)
         and every event in span.events { event.precedes(next) }
     }
 }
 
-// An event at `now` is too late for a span that has this end. A timeout still takes one at its very
-// moment, and a span that was open at the period's end takes any.
-spec fn is_over_by(end: Boundary, now: Moment) -> Bool {
-  match end.basis {
-    :observed | :restart => end.at <= now
-    :timeout => end.at < now
+// Another span may follow this one at `now`. A span that was open at the period's end has none.
+spec fn is_over_by<K: Owned>(span: Span<K>, now: Moment, policy: Policy) -> Bool {
+  match span.end.basis {
+    :observed | :restart => span.end.at <= now
+    :timeout => span.end.at < now or (span.end.at == now and rules.gives_way_to_start(span, policy))
     :period_edge | :last_event => false
   }
 }
