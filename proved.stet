@@ -170,8 +170,6 @@ proof fn starts_precede_timeout(span: Span<Job>, all: [Span<Job>], period: Perio
   claim every event in span.events {
     event.role != :start or span.end.basis != :timeout or event.at < span.end.at
   }
-
-  unfold rules.is_well_timed(span, all, period, policy)
 }
 
 proof fn needs_pause_to_be_paused(span: Span<Job>) {

@@ -144,9 +144,7 @@ proof fn later_spans_keep_timing<K: Owned>(
 
   claim rules.is_well_timed(span, after, period, policy)
 
-  unfold rules.is_well_timed(span, before, period, policy)
   prove rules.adds_only_later(span, before, after, policy)
-  rules.timing_is_kept(span, before, after, period, policy)
 }
 
 // The event has stopped the innermost span, or one that was presumed.
