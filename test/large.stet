@@ -1,6 +1,6 @@
 // Pairs a million shuffled events in each of the shapes that could make pairing slow.
 import random
-import spans { Period, Policy, Role }
+import spans { Period, Policy, Role, Timeout }
 
 const size = 1_000_000
 const cycle: [Role; 4] = [:start, :pause, :resume, :stop]
@@ -8,7 +8,13 @@ const cycle: [Role; 4] = [:start, :pause, :resume, :stop]
 data Line { machine: Int, second: Int, role: Role }
 data Wrong { shape: Text }
 
-fn check(shape: Str, span_count: Int, active_seconds: Int, line_at: fn(Int) -> Line) {
+fn check(
+  shape: Str,
+  span_count: Int,
+  active_seconds: Int,
+  line_at: fn(Int) -> Line,
+  max_length: Timeout? = none,
+) {
   var lines = List.filled_by(size, line_at), rng = random.new(1)
   rng.shuffle(edit lines)
 
@@ -19,7 +25,12 @@ fn check(shape: Str, span_count: Int, active_seconds: Int, line_at: fn(Int) -> L
     time: line => Moment.from_seconds(line.second),
     role: line => line.role,
     period: Period { from: Moment.epoch(), to: Moment.from_seconds(size) },
-    policy: Policy { second_start: :nest, orphaned_stop: :anomaly, still_open: :until_period_end },
+    policy: Policy {
+      second_start: :nest,
+      orphaned_stop: :anomaly,
+      still_open: :until_period_end,
+      max_length,
+    },
   )
 
   Console.print("{shape}: {Clock.monotonic() - began}")
@@ -43,6 +54,14 @@ fn main() {
     second: i,
     role: :start,
   })
+
+  check(
+    "a start at each deadline",
+    size,
+    size,
+    i => Line { machine: 0, second: i, role: :start },
+    1s,
+  )
 
   check("one long span", 1, size / 2, i => {
     Line { machine: 0, second: i, role: if i == 0 { :start } else { cycle[2 - i % 2] } }
