@@ -109,7 +109,7 @@ For every log, period and policy:
 - No span is longer than `max_length`. No moment of one is more than `max_silence` after both its start and the last event that a span of its key used.
 - A `:timeout` end is exactly where one of those runs out, counting `max_length` from the start of the span or of one around it. A nested span only times out together with the outermost.
 - A span never takes in a start, as a repeat or as a nested span, at the moment when its `max_length` runs out, and no start is used by a span that times out at that very moment.
-- A span that times out is still open for the events at that moment, except from a start onward, under `:repeat` or `:nest`, when `max_length` has run out.
+- Where these rules speak of an open span, one that times out is still open for the events at that moment. If its `max_length` or an outer span's ran out, under `:repeat` or `:nest`, that's only until a start comes.
 - A `:restart` end is at a later start of its key, a `:period_edge` end at the period's end, and a `:last_event` end at the last event that a span of its key used. Each is given only under the policy that asks for it, and the last two only if no timeout had run out by the period's end.
 
 **Anomalies**
