@@ -14,6 +14,9 @@ None.
 8. A stop is never thrown away while its key has a span open.
 9. No span outlasts `max_length` or `max_silence`, and none is said to have timed out unless one of them ran out at that very time.
 10. A span never takes in a start, as a repeat or as a nested span, at the moment when its `max_length` runs out.
+11. Each moment counts once: a key's active, paused, idle and unobserved time add up to the window's length.
+12. Cutting a window in two changes no total: every figure of the two parts adds up to that of the whole.
+13. In the totals, time or an end that was inferred is never reported as observed.
 
 ## Other rules
 - The period is the whole time that the log covers. An event outside it is an anomaly, and informs nothing, not even whether a span is presumed.
@@ -32,3 +35,7 @@ None.
 - A timeout that runs out exactly at the period's end counts as a timeout.
 - A doubled pause or resume changes no span, and so doesn't put off `max_silence`. A repeated start does.
 - No span is presumed from the period's start if it would have timed out before the key's first event.
+- In the totals, the innermost open span decides each moment. So a key is active while a nested span runs, even inside a paused one. Rule 7 is about each span's own time, and the outer span still counts that as paused.
+- A span's time is inferred before its first event if its start was, and after the last event that it or a span nested in it used if its end was. A span that starts just as another times out isn't nested in it, whatever its depth.
+- An end on a border counts for the window that ends there. One at the very start of the period counts for a window that begins there instead, even if the period takes no time. A window that takes no time counts none.
+- A key's first span sets its place among a window's rows, even if that span is outside the window or takes no time.
