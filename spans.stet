@@ -1,4 +1,4 @@
-// Pairs start and stop events by key into spans.
+// Pairs start and stop events by key into spans, and totals each key's time by shift or by day.
 
 pub module
 
@@ -10,6 +10,8 @@ import ./pairing
 import ./policy
 import ./rules
 import ./span { are_in_sequence }
+import ./timeline
+import ./totals
 import ./track
 
 pub type Period = span.Period
@@ -26,6 +28,8 @@ pub type Timeout = policy.Timeout
 pub type Reason = pairing.Reason
 pub type Anomaly = pairing.Anomaly
 pub type Pairing<K: Owned> = pairing.Pairing<K>
+pub type Figures = timeline.Figures
+pub type Totals<K: Key + Copy + Owned> = totals.Totals<K>
 
 // Pairs events into spans, and lists those that fit nowhere. `key` says what an event is about,
 // `time` when it happened and `role` what happened. `period` is the time that the log covers, and
@@ -99,6 +103,13 @@ pub fn pair<T, K: Key + Copy + Owned>(
   all.sort()
   proof rules.sorting_keeps_timing(unsorted, all.spans, period, policy)
   all
+}
+
+// Totals each key's time. `period` has to be the one that the log was paired with.
+pub fn total<K: Key + Copy + Owned>(paired: Pairing<K>, period: Period) -> Totals<K> {
+  require every span in paired.spans { period.from <= span.start.at and span.end.at <= period.to }
+
+  Totals<K>.of(paired.spans, period)
 }
 
 fn group<T, K: Key + Copy + Owned>(
