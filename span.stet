@@ -75,6 +75,20 @@ pub fn Span.paused_time(self) -> Duration {
   total_length(@paused)
 }
 
+// Its time before this is inferred. Every span has an event, but an index here would be a guard
+// that importers can't prove, so these two also say that a span without any would all be inferred.
+internal fn Span.first_heard(self) -> Moment { @events.first()?.at else @end.at }
+
+// Its time after this is inferred, unless a nested span has a later event.
+internal fn Span.last_heard(self) -> Moment { @events.last()?.at else @start.at }
+
+// Whether a later span of its key that starts at `at` is nested in it. Depths can't tell, since the
+// span that the later one was in may have been dropped. A span that never stopped is still open for
+// a start at its very end, but one that timed out or was restarted there is not.
+internal fn Span.takes_in(self, at: Moment) -> Bool {
+  at < @end.at or (at == @end.at and @end.basis is :period_edge | :last_event)
+}
+
 fn total_length(stretches: [Period]) -> Duration {
   claim if total_micros(stretches) <= 1 << 60 { result.micros() == total_micros(stretches) }
 

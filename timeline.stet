@@ -11,9 +11,15 @@ pub data Figures {
   idle: Duration = 0s,
   // It's outside the log's period, so nobody knows.
   unobserved: Duration = 0s,
+  // How much of `active` and of `paused` rests on a start or an end that was inferred.
+  inferred_active: Duration = 0s,
+  inferred_paused: Duration = 0s,
 }
 
-pub type Timeline { active: Coverage = Coverage.empty(), paused: Coverage = Coverage.empty() }
+pub type Timeline { active: Time = Time {}, paused: Time = Time {} }
+
+// One kind of time, and the part of it that was inferred.
+type Time { all: Coverage = Coverage.empty(), inferred: Coverage = Coverage.empty() }
 
 internal fn Timeline.empty() -> Timeline { Timeline {} }
 
@@ -28,12 +34,12 @@ internal fn Timeline.of<K: Owned>(spans: [Span<K>]) -> Timeline {
     var from = span.start.at
     while open.last() is some(position) {
       innermost = spans[position]
-      if spans.get(index + 1) is some(next) and next.start.at < innermost.end.at {
-        timeline.add(innermost, from, next.start.at)
+      if spans.get(index + 1) is some(next) and innermost.takes_in(next.start.at) {
+        timeline.add(innermost, from, next.start.at, heard: next.start.at)
         break
       }
 
-      timeline.add(innermost, from, innermost.end.at)
+      timeline.add(innermost, from, innermost.end.at, heard: innermost.last_heard())
       from = max(from, innermost.end.at)
       _ = open.pop()
     }
@@ -42,20 +48,30 @@ internal fn Timeline.of<K: Owned>(spans: [Span<K>]) -> Timeline {
   timeline
 }
 
-// Lets a span decide the time between `from` and `to`.
-fn Timeline.add<K: Owned>(edit self, span: Span<K>, from: Moment, to: Moment) {
-  @active.add(span.active, from, to)
-  @paused.add(span.paused, from, to)
+// Lets a span decide the time between `from` and `to`. The log shows that it lasted until `heard`.
+fn Timeline.add<K: Owned>(edit self, span: Span<K>, from: Moment, to: Moment, heard: Moment) {
+  @active.add(span.active, from, to, span.first_heard(), heard)
+  @paused.add(span.paused, from, to, span.first_heard(), heard)
+}
+
+// Whatever is before `first` or after `last` is inferred. That's nothing at a start or an end that
+// was observed, since it has an event of its own.
+fn Time.add(edit self, stretches: [Period], from: Moment, to: Moment, first: Moment, last: Moment) {
+  @all.add(stretches, from, to)
+  @inferred.add(stretches, from, min(to, first))
+  @inferred.add(stretches, max(from, last), to)
 }
 
 // `period` is the time that the log covers.
 internal fn Timeline.figures(self, window: Period, period: Period) -> Figures {
   observed = max(0s, min(window.to, period.to) - max(window.from, period.from))
-  (active, paused) = (@active.time_in(window), @paused.time_in(window))
+  (active, paused) = (@active.all.time_in(window), @paused.all.time_in(window))
   Figures {
     active,
     paused,
     idle: observed - active - paused,
     unobserved: window.length() - observed,
+    inferred_active: @active.inferred.time_in(window),
+    inferred_paused: @paused.inferred.time_in(window),
   }
 }

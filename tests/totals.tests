@@ -35,3 +35,55 @@ test "a key that has no span stood still" {
   expect figures(each("", "a stop 5", "b start 5"), to: 110)
     == Figures { idle: 100s, unobserved: 10s }
 }
+
+test "a timeout's time after the last event is inferred, and a window's edge infers nothing" {
+  log = "a start 10, a pause 20, a resume 30"
+  policy = Policy { ..usual, max_length: 50s }
+  expect figures(log, policy, to: 40)
+    == Figures { active: 20s, inferred_active: 10s, paused: 10s, idle: 10s }
+  expect figures(log, policy, from: 40, to: 60) == Figures { active: 20s, inferred_active: 20s }
+  expect figures(log, policy, from: 60) == Figures { idle: 40s }
+}
+
+test "a presumed span's time before its first event is inferred" {
+  log = "a resume 20, a pause 90"
+  policy = Policy { ..usual, orphaned_stop: :from_period_start }
+  expect figures(log, policy, from: -50, to: 50)
+    == Figures { active: 30s, paused: 20s, inferred_paused: 20s, unobserved: 50s }
+  expect figures(log, policy, from: 50, to: 150)
+    == Figures { active: 40s, paused: 10s, inferred_paused: 10s, unobserved: 50s }
+  expect figures(log, policy, from: 100, to: 200) == Figures { unobserved: 100s }
+}
+
+test "a nested span's events show that the one around it was still open" {
+  log = "a start 10, a start 20, a stop 30"
+  expect figures(log, nest) == Figures { active: 90s, inferred_active: 70s, idle: 10s }
+  expect figures(log, Policy { ..nest, still_open: :until_last_event })
+    == Figures { active: 20s, idle: 80s }
+  expect figures(log, Policy { ..nest, still_open: :anomaly }) == Figures { active: 10s, idle: 90s }
+}
+
+test "the start that ends a span shows nothing about it" {
+  expected = Figures { active: 25s, inferred_active: 20s, idle: 75s }
+  expect figures("a start 10, a start 30, a stop 35") == expected
+
+  log = "a start 10, a start 30, a start 30, a stop 30, a stop 35"
+  expect figures(log, Policy { ..nest, max_length: 20s }) == expected
+}
+
+test "a span that was nested in a dropped one shows nothing about the one before" {
+  policy = Policy { ..nest, still_open: :anomaly, max_length: 60s }
+  expect figures("a start 0, a start 60, a start 60, a stop 60", policy)
+    == Figures { active: 60s, inferred_active: 60s, idle: 40s }
+}
+
+test "a nested span that starts as the log ends shows that the one around it lasted" {
+  expect figures("a start 10, a start 100", nest) == Figures { active: 90s, idle: 10s }
+  expect figures("a start 10, a start 40", Policy { ..nest, still_open: :until_last_event })
+    == Figures { active: 30s, idle: 70s }
+}
+
+test "a repeated start shows that a span lasted, and an anomaly doesn't" {
+  expect figures("a start 10, a start 40, a resume 70", Policy { ..usual, second_start: :repeat })
+    == Figures { active: 90s, inferred_active: 60s, idle: 10s }
+}
