@@ -107,8 +107,6 @@ pub fn pair<T, K: Key + Copy + Owned>(
 
 // Totals each key's time. `period` has to be the one that the log was paired with.
 pub fn total<K: Key + Copy + Owned>(paired: Pairing<K>, period: Period) -> Totals<K> {
-  require every span in paired.spans { period.from <= span.start.at and span.end.at <= period.to }
-
   Totals<K>.of(paired.spans, period)
 }
 

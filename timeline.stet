@@ -64,14 +64,16 @@ fn Time.add(edit self, stretches: [Period], from: Moment, to: Moment, first: Mom
 
 // `period` is the time that the log covers.
 internal fn Timeline.figures(self, window: Period, period: Period) -> Figures {
-  observed = max(0s, min(window.to, period.to) - max(window.from, period.from))
-  (active, paused) = (@active.all.time_in(window), @paused.all.time_in(window))
+  // This is the part of the window that's in the period. It takes no time if there's none.
+  from = max(window.from, period.from)
+  seen = Period { from, to: max(from, min(window.to, period.to)) }
+  (active, paused) = (@active.all.time_in(seen), @paused.all.time_in(seen))
   Figures {
     active,
     paused,
-    idle: observed - active - paused,
-    unobserved: window.length() - observed,
-    inferred_active: @active.inferred.time_in(window),
-    inferred_paused: @paused.inferred.time_in(window),
+    idle: seen.length() - active - paused,
+    unobserved: window.length() - seen.length(),
+    inferred_active: @active.inferred.time_in(seen),
+    inferred_paused: @paused.inferred.time_in(seen),
   }
 }

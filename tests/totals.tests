@@ -87,3 +87,8 @@ test "a repeated start shows that a span lasted, and an anomaly doesn't" {
   expect figures("a start 10, a start 40, a resume 70", Policy { ..usual, second_start: :repeat })
     == Figures { active: 90s, inferred_active: 60s, idle: 10s }
 }
+
+test "a period that's too short leaves the rest unobserved, and counts no moment twice" {
+  totals = spans.total(pair_log("a start 10, a pause 60"), period(20, 50))
+  expect totals.figures("a", period(0, 90)) == Figures { active: 30s, unobserved: 60s }
+}
