@@ -14,9 +14,18 @@ pub data Figures {
   // How much of `active` and of `paused` rests on a start or an end that was inferred.
   inferred_active: Duration = 0s,
   inferred_paused: Duration = 0s,
+  // How many of its spans ended, at any depth.
+  observed_ends: Int = 0,
+  inferred_ends: Int = 0,
 }
 
-pub type Timeline { active: Time = Time {}, paused: Time = Time {} }
+pub type Timeline {
+  active: Time = Time {},
+  paused: Time = Time {},
+  // When its spans ended, in order.
+  observed_ends: List<Moment> = [],
+  inferred_ends: List<Moment> = [],
+}
 
 // One kind of time, and the part of it that was inferred.
 type Time { all: Coverage = Coverage.empty(), inferred: Coverage = Coverage.empty() }
@@ -25,8 +34,13 @@ internal fn Timeline.empty() -> Timeline { Timeline {} }
 
 // The spans are all of one key, in order of their starts and then of their depths.
 internal fn Timeline.of<K: Owned>(spans: [Span<K>]) -> Timeline {
-  // `open` has the positions of the spans that may still be open, with the innermost last.
-  var timeline = Timeline {}, open = List<Size>()
+  var timeline = Timeline {
+    observed_ends: ends_of(spans, is_observed: true),
+    inferred_ends: ends_of(spans, is_observed: false),
+  }
+
+  // These are the positions of the spans that may still be open, with the innermost last.
+  var open = List<Size>()
   for index, span in spans {
     open.push(index)
 
@@ -46,6 +60,16 @@ internal fn Timeline.of<K: Owned>(spans: [Span<K>]) -> Timeline {
   }
 
   timeline
+}
+
+fn ends_of<K: Owned>(spans: [Span<K>], is_observed: Bool) -> List<Moment> {
+  var ends = List<Moment>()
+  for span in spans {
+    if span.end.is_observed() == is_observed { ends.push(span.end.at) }
+  }
+
+  ends.sort()
+  ends
 }
 
 // Lets a span decide the time between `from` and `to`. The log shows that it lasted until `heard`.
@@ -75,5 +99,17 @@ internal fn Timeline.figures(self, window: Period, period: Period) -> Figures {
     unobserved: window.length() - seen.length(),
     inferred_active: @active.inferred.time_in(seen),
     inferred_paused: @paused.inferred.time_in(seen),
+    observed_ends: ends_in(@observed_ends, window, period),
+    inferred_ends: ends_in(@inferred_ends, window, period),
   }
+}
+
+fn ends_in(ends: [Moment], window: Period, period: Period) -> Int {
+  ends.partition_point(end => counts_before(end, window.to, period))
+    - ends.partition_point(end => counts_before(end, window.from, period))
+}
+
+// An end on a border belongs to the time before it, unless that's where the log begins.
+fn counts_before(end: Moment, border: Moment, period: Period) -> Bool {
+  end < border or (end == border and border != period.from)
 }

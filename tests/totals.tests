@@ -1,7 +1,7 @@
 // A key's figures in a window. The log covers the seconds from 0 to 100.
 
 import spans { Figures, Policy }
-import ./helpers { pair_log, period, usual }
+import ./helpers { pair_lines, pair_log, parse, period, usual }
 
 const nest = Policy { ..usual, second_start: :nest }
 
@@ -13,20 +13,21 @@ fn figures(log: Str, policy: Policy = usual, from: Int = 0, to: Int = 100) -> Fi
 test "a run is shared between the windows that it crosses" {
   log = "a start 10, a pause 40, a resume 60, a stop 80"
   expect figures(log, to: 50) == Figures { active: 30s, paused: 10s, idle: 10s }
-  expect figures(log, from: 50) == Figures { active: 20s, paused: 10s, idle: 20s }
-  expect figures(log) == Figures { active: 50s, paused: 20s, idle: 30s }
+  expect figures(log, from: 50) == Figures { active: 20s, paused: 10s, idle: 20s, observed_ends: 1 }
+  expect figures(log) == Figures { active: 50s, paused: 20s, idle: 30s, observed_ends: 1 }
   expect figures(log, from: 45, to: 45) == Figures {}
 }
 
 test "the innermost open span decides each moment" {
   log = "a start 10, a pause 20, a start 30, a stop 40, a resume 50, "
     + "a start 60, a pause 65, a stop 70, a stop 80"
-  expect figures(log, nest) == Figures { active: 45s, paused: 25s, idle: 30s }
+  expect figures(log, nest) == Figures { active: 45s, paused: 25s, idle: 30s, observed_ends: 3 }
 }
 
 test "time outside the period is unobserved, and never idle" {
   log = "a start 10, a stop 20"
-  expect figures(log, from: -30, to: 120) == Figures { active: 10s, idle: 90s, unobserved: 50s }
+  expect figures(log, from: -30, to: 120)
+    == Figures { active: 10s, idle: 90s, unobserved: 50s, observed_ends: 1 }
   expect figures(log, from: -30, to: -10) == Figures { unobserved: 20s }
   expect figures(log, from: 100, to: 200) == Figures { unobserved: 100s }
 }
@@ -41,7 +42,8 @@ test "a timeout's time after the last event is inferred, and a window's edge inf
   policy = Policy { ..usual, max_length: 50s }
   expect figures(log, policy, to: 40)
     == Figures { active: 20s, inferred_active: 10s, paused: 10s, idle: 10s }
-  expect figures(log, policy, from: 40, to: 60) == Figures { active: 20s, inferred_active: 20s }
+  expect figures(log, policy, from: 40, to: 60)
+    == Figures { active: 20s, inferred_active: 20s, inferred_ends: 1 }
   expect figures(log, policy, from: 60) == Figures { idle: 40s }
 }
 
@@ -51,44 +53,75 @@ test "a presumed span's time before its first event is inferred" {
   expect figures(log, policy, from: -50, to: 50)
     == Figures { active: 30s, paused: 20s, inferred_paused: 20s, unobserved: 50s }
   expect figures(log, policy, from: 50, to: 150)
-    == Figures { active: 40s, paused: 10s, inferred_paused: 10s, unobserved: 50s }
+    == Figures { active: 40s, paused: 10s, inferred_paused: 10s, unobserved: 50s, inferred_ends: 1 }
   expect figures(log, policy, from: 100, to: 200) == Figures { unobserved: 100s }
 }
 
 test "a nested span's events show that the one around it was still open" {
   log = "a start 10, a start 20, a stop 30"
-  expect figures(log, nest) == Figures { active: 90s, inferred_active: 70s, idle: 10s }
+  expect figures(log, nest)
+    == Figures { active: 90s, inferred_active: 70s, idle: 10s, observed_ends: 1, inferred_ends: 1 }
   expect figures(log, Policy { ..nest, still_open: :until_last_event })
-    == Figures { active: 20s, idle: 80s }
-  expect figures(log, Policy { ..nest, still_open: :anomaly }) == Figures { active: 10s, idle: 90s }
+    == Figures { active: 20s, idle: 80s, observed_ends: 1, inferred_ends: 1 }
+  expect figures(log, Policy { ..nest, still_open: :anomaly })
+    == Figures { active: 10s, idle: 90s, observed_ends: 1 }
 }
 
 test "the start that ends a span shows nothing about it" {
-  expected = Figures { active: 25s, inferred_active: 20s, idle: 75s }
+  expected = Figures {
+    active: 25s,
+    inferred_active: 20s,
+    idle: 75s,
+    observed_ends: 1,
+    inferred_ends: 1,
+  }
+
   expect figures("a start 10, a start 30, a stop 35") == expected
 
   log = "a start 10, a start 30, a start 30, a stop 30, a stop 35"
-  expect figures(log, Policy { ..nest, max_length: 20s }) == expected
+  expect figures(log, Policy { ..nest, max_length: 20s })
+    == Figures { ..expected, observed_ends: 2 }
 }
 
 test "a span that was nested in a dropped one shows nothing about the one before" {
   policy = Policy { ..nest, still_open: :anomaly, max_length: 60s }
   expect figures("a start 0, a start 60, a start 60, a stop 60", policy)
-    == Figures { active: 60s, inferred_active: 60s, idle: 40s }
+    == Figures { active: 60s, inferred_active: 60s, idle: 40s, observed_ends: 1, inferred_ends: 1 }
 }
 
 test "a nested span that starts as the log ends shows that the one around it lasted" {
-  expect figures("a start 10, a start 100", nest) == Figures { active: 90s, idle: 10s }
+  expect figures("a start 10, a start 100", nest)
+    == Figures { active: 90s, idle: 10s, inferred_ends: 2 }
   expect figures("a start 10, a start 40", Policy { ..nest, still_open: :until_last_event })
-    == Figures { active: 30s, idle: 70s }
+    == Figures { active: 30s, idle: 70s, inferred_ends: 2 }
 }
 
 test "a repeated start shows that a span lasted, and an anomaly doesn't" {
   expect figures("a start 10, a start 40, a resume 70", Policy { ..usual, second_start: :repeat })
-    == Figures { active: 90s, inferred_active: 60s, idle: 10s }
+    == Figures { active: 90s, inferred_active: 60s, idle: 10s, inferred_ends: 1 }
 }
 
 test "a period that's too short leaves the rest unobserved, and counts no moment twice" {
   totals = spans.total(pair_log("a start 10, a pause 60"), period(20, 50))
   expect totals.figures("a", period(0, 90)) == Figures { active: 30s, unobserved: 60s }
+}
+
+test "an end on a border counts for the window that ends there, except at the period's start" {
+  log = "a start 0, a stop 0, a start 20, a stop 50, a start 50, a stop 50"
+  expect figures(log, from: -10, to: 0) == Figures { unobserved: 10s }
+  expect figures(log, to: 50) == Figures { active: 30s, idle: 20s, observed_ends: 3 }
+  expect figures(log, from: 50) == Figures { idle: 50s }
+  expect figures(log, from: -10, to: 10) == Figures { idle: 10s, unobserved: 10s, observed_ends: 1 }
+}
+
+test "a window that takes no time counts no end" {
+  moment = each(0, 50, 100)
+  log = "a start 0, a stop 0, a start 20, a stop 50, a start 60"
+  expect figures(log, from: moment, to: moment) == Figures {}
+}
+
+test "an end in a period that takes no time counts for the window that begins there" {
+  totals = spans.total(pair_lines(parse("a start 5"), period(5, 5)), period(5, 5))
+  expect totals.figures("a", period(0, 5)) == Figures { unobserved: 5s }
+  expect totals.figures("a", period(5, 9)) == Figures { unobserved: 4s, inferred_ends: 1 }
 }
