@@ -29,6 +29,7 @@ pub type Reason = pairing.Reason
 pub type Anomaly = pairing.Anomaly
 pub type Pairing<K: Owned> = pairing.Pairing<K>
 pub type Figures = timeline.Figures
+pub type Row<K: Owned> = totals.Row<K>
 pub type Totals<K: Key + Copy + Owned> = totals.Totals<K>
 
 // Pairs events into spans, and lists those that fit nowhere. `key` says what an event is about,
@@ -105,9 +106,14 @@ pub fn pair<T, K: Key + Copy + Owned>(
   all
 }
 
-// Totals each key's time. `period` has to be the one that the log was paired with.
-pub fn total<K: Key + Copy + Owned>(paired: Pairing<K>, period: Period) -> Totals<K> {
-  Totals<K>.of(paired.spans, period)
+// Totals each key's time in each window, such as a shift or a day. `period` has to be the one that
+// the log was paired with. The windows may be any periods, in any order.
+pub fn total<K: Key + Copy + Owned>(
+  paired: Pairing<K>,
+  period: Period,
+  windows: [Period],
+) -> Totals<K> {
+  Totals<K>.of(paired.spans, period, windows)
 }
 
 fn group<T, K: Key + Copy + Owned>(

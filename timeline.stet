@@ -19,6 +19,11 @@ pub data Figures {
   inferred_ends: Int = 0,
 }
 
+// It has any active time, paused time or end.
+internal fn Figures.shows_run(self) -> Bool {
+  @active > 0s or @paused > 0s or @observed_ends > 0 or @inferred_ends > 0
+}
+
 pub type Timeline {
   active: Time = Time {},
   paused: Time = Time {},

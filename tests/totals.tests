@@ -7,7 +7,8 @@ const nest = Policy { ..usual, second_start: :nest }
 
 // The figures of key a in the window from `from` to `to`.
 fn figures(log: Str, policy: Policy = usual, from: Int = 0, to: Int = 100) -> Figures {
-  spans.total(pair_log(log, policy), period(0, 100)).figures("a", period(from, to))
+  window = period(from, to)
+  spans.total(pair_log(log, policy), period(0, 100), [window]).figures("a", window)
 }
 
 test "a run is shared between the windows that it crosses" {
@@ -102,7 +103,7 @@ test "a repeated start shows that a span lasted, and an anomaly doesn't" {
 }
 
 test "a period that's too short leaves the rest unobserved, and counts no moment twice" {
-  totals = spans.total(pair_log("a start 10, a pause 60"), period(20, 50))
+  totals = spans.total(pair_log("a start 10, a pause 60"), period(20, 50), [])
   expect totals.figures("a", period(0, 90)) == Figures { active: 30s, unobserved: 60s }
 }
 
@@ -121,7 +122,7 @@ test "a window that takes no time counts no end" {
 }
 
 test "an end in a period that takes no time counts for the window that begins there" {
-  totals = spans.total(pair_lines(parse("a start 5"), period(5, 5)), period(5, 5))
+  totals = spans.total(pair_lines(parse("a start 5"), period(5, 5)), period(5, 5), [])
   expect totals.figures("a", period(0, 5)) == Figures { unobserved: 5s }
   expect totals.figures("a", period(5, 9)) == Figures { unobserved: 4s, inferred_ends: 1 }
 }
