@@ -1,7 +1,7 @@
 // A slow, plain version of the rules, which watches a clock tick from second to second. It uses the
 // package's types, and none of its code.
 
-import spans { Basis, Policy, Reason }
+import spans { Basis, Figures, Policy, Reason, Row }
 import ./helpers { Line }
 
 pub data Run {
@@ -18,12 +18,19 @@ pub data Outcome { runs: List<Run> = [], anomalies: List<(Int, Reason)> = [] }
 
 type Running { run: Run, is_paused: Bool = false }
 
-type Machine { name: Text, heard: Int, running: List<Running> = [], outcome: Outcome = Outcome {} }
+type Machine {
+  name: Text,
+  heard: Int,
+  running: List<Running> = [],
+  outcome: Outcome = Outcome {},
+  // For each run's first line, when the machine last used a line while that run was going.
+  heard_during: Map<Int, Int> = Map(),
+}
 
 pub fn pair(log: [Line], from: Int, to: Int, policy: Policy) -> Outcome {
   var all = Outcome {}
   for name in Set.of(log.map(line => line.machine)) {
-    outcome = watch(name, log, from, to, policy)
+    outcome = watch(name, log, from, to, policy).outcome
     all.runs += outcome.runs
     all.anomalies += outcome.anomalies
   }
@@ -39,7 +46,62 @@ pub fn pair(log: [Line], from: Int, to: Int, policy: Policy) -> Outcome {
   all
 }
 
-fn watch(name: Str, log: [Line], from: Int, to: Int, policy: Policy) -> Outcome {
+// The totals of each name in each window, even where they're all idle or unobserved.
+pub fn total(
+  log: [Line],
+  from: Int,
+  to: Int,
+  policy: Policy,
+  names: [Text],
+  windows: [(Int, Int)],
+) -> List<Row<Text>> {
+  machines = names.map(name => watch(name, log, from, to, policy))
+  var rows = List<Row<Text>>()
+  for window, (opens, closes) in windows {
+    for machine in machines {
+      rows.push(Row {
+        window,
+        key: machine.name,
+        figures: machine.total(log, from, to, opens, closes),
+      })
+    }
+  }
+
+  rows
+}
+
+fn Machine.total(self, log: [Line], from: Int, to: Int, opens: Int, closes: Int) -> Figures {
+  var figures = Figures {}
+  for now in opens..closes {
+    going = @outcome.runs.filter(run => run.active_seconds.has(now) or run.paused_seconds.has(now))
+    if now < from or now >= to {
+      figures.unobserved += 1s
+    } else if going.max_by(run => run.depth) is some(run) {
+      is_inferred = (run.start.1 != :observed and now < log[run.lines[0]].at.seconds())
+        or (run.end?.1 != :observed and now >= @heard_during[run.lines[0]])
+      if run.active_seconds.has(now) {
+        figures.active += 1s
+        if is_inferred { figures.inferred_active += 1s }
+      } else {
+        figures.paused += 1s
+        if is_inferred { figures.inferred_paused += 1s }
+      }
+    } else {
+      figures.idle += 1s
+    }
+  }
+
+  for run in @outcome.runs {
+    (end, basis) = run.end else panic("the run hasn't ended")
+    is_inside = if end == from { opens <= end < closes } else { opens < end <= closes }
+    if is_inside and basis == :observed { figures.observed_ends += 1 }
+    if is_inside and basis != :observed { figures.inferred_ends += 1 }
+  }
+
+  figures
+}
+
+fn watch(name: Str, log: [Line], from: Int, to: Int, policy: Policy) -> Machine {
   var machine = Machine { name, heard: from }
   seen = log.filter(line => line.machine == name and from <= line.at.seconds() <= to)
   if policy.orphaned_stop == :from_period_start
@@ -78,7 +140,7 @@ fn watch(name: Str, log: [Line], from: Int, to: Int, policy: Policy) -> Outcome 
 
   // A presumed run that timed out before anything was heard of it never existed.
   machine.outcome.runs.retain(run => not run.lines.is_empty())
-  machine.outcome
+  machine
 }
 
 fn has_lasted(since: Int, now: Int, timeout: Duration?) -> Bool {
@@ -113,6 +175,7 @@ fn Machine.hear(edit self, index: Int, line: Line, policy: Policy) {
 
   open.run.lines.push(index)
   @heard = now
+  for going in @running { @heard_during[going.run.lines[0]] = now }
   if line.role == :stop { @end_innermost(now, :observed) }
 }
 
