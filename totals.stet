@@ -1,5 +1,6 @@
 // Each key's totals in the caller's windows.
 
+import ./search { Candidate }
 import ./span { Period, Span }
 import ./timeline { Figures, Timeline }
 
@@ -21,11 +22,14 @@ internal fn Totals.of(spans: [Span<K>], period: Period, windows: [Period]) -> To
     timelines[key] = Timeline.of(its_spans.sorted_by(span => (span.start.at, span.depth)))
   }
 
+  var candidates = List<Candidate<K>>()
+  for key, timeline in timelines { candidates.push(Candidate { key, timeline }) }
+
   var rows = List<Row<K>>()
-  for index, window in windows {
-    for key, timeline in timelines {
-      figures = timeline.figures(window, period)
-      if figures.shows_run() { rows.push(Row { window: index, key, figures }) }
+  for found in search.matches(candidates, windows, period) {
+    for one in found.candidates {
+      figures = one.timeline.figures(found.window.period, period)
+      rows.push(Row { window: found.window.index, key: one.key, figures })
     }
   }
 
