@@ -1,5 +1,5 @@
 # spans
-Logs say when a machine started, paused, resumed and stopped. This package turns them into how long it ran. It pairs events by key into spans with active stretches, marks each end that it had to infer, and lists the events that fit nowhere.
+Logs say when a machine started, paused, resumed and stopped. This package turns them into how long it ran. It pairs events by key into spans with active stretches, marks each end that it had to infer, and lists the events that fit nowhere. It can then total each key's time by shift or by day.
 
 Add it to a program with `stet add PATH/TO/THIS/FOLDER local/spans`.
 
@@ -51,7 +51,7 @@ demo/main.stet is a longer example, which reads a log from text.
 - **Events** of any type, in any order. Those of one key that have the same time are taken in the order given, so reverse a log that's newest first. Otherwise, where one run stops just as the next starts, the two events are taken the wrong way around.
 - **Three pure functions,** for an event's key, its time and its role, which is `:start`, `:pause`, `:resume` or `:stop`. The key can be anything that a Map's can, if it owns its data, so for a Str write `line => copy line.machine`. Filter out other kinds of event first.
 - **The period,** which is the whole time that the log covers, including both ends. For times from outside your program, `Period.between(from, to)` returns none if they're backward.
-  - Events outside it are anomalies, and inform nothing. So passing a part of that time, such as one shift, loses the runs that cross its edges. For the period 0 to 100, a run from -10 to 110 gets no span. For a shift's totals, pair the whole log, and then cut its stretches to the shift.
+  - Events outside it are anomalies, and inform nothing. So passing a part of that time, such as one shift, loses the runs that cross its edges. For the period 0 to 100, a run from -10 to 110 gets no span. For a shift's totals, pair the whole log, and then see [A report by shift](#a-report-by-shift).
 - **A policy.** Its first three fields have no defaults.
 
 | Field | Choice | What happens |
@@ -87,6 +87,69 @@ NOTES.md has the finer rules.
 `pairing.anomalies` is in the order of your list. Each has an `event` and a `reason`: `:outside_period`, `:not_started`, `:already_paused`, `:not_paused` or `:never_stopped`.
 
 Pairing takes O(n log n) time. A million shuffled events took 0.1 to 0.3 seconds in test/large.stet.
+
+## A report by shift
+Pair the whole log, and then pass `spans.total` the pairing, the same period, and your windows.
+
+```stet
+import local/spans { Period, Policy, Role }
+
+data Line { machine: Text, at: Moment, role: Role }
+
+fn main() {
+  opening = Moment.from_seconds(1_800_000_000)
+  log = [
+    Line { machine: "lathe", at: opening + 6h, role: :start },
+    Line { machine: "lathe", at: opening + 9h, role: :stop },
+    Line { machine: "kiln", at: opening + 10h, role: :start },
+  ]
+
+  period = Period { from: opening, to: opening + 15h }
+  policy = Policy { second_start: :restart, orphaned_stop: :anomaly, still_open: :until_period_end }
+  pairing = spans.pair(log, it => it.machine, it => it.at, it => it.role, period, policy)
+
+  names = ["early", "late"]
+  shifts = [
+    Period { from: opening, to: opening + 8h },
+    Period { from: opening + 8h, to: opening + 16h },
+  ]
+
+  totals = spans.total(pairing, period, shifts)
+  for row in totals.rows {
+    ran = "{row.figures.active / 1h} h, {row.figures.inferred_active / 1h} h of it inferred"
+    Console.print("{names[row.window]} shift: {row.key} ran for {ran}")
+  }
+
+  // The press has no row, since it never ran.
+  press = totals.figures("press", shifts[1])
+  (idle, unobserved) = (press.idle / 1h, press.unobserved / 1h)
+  Console.print("late shift: press was idle for {idle} h, and unobserved for {unobserved} h")
+}
+```
+```
+early shift: lathe ran for 2 h, 0 h of it inferred
+late shift: lathe ran for 1 h, 0 h of it inferred
+late shift: kiln ran for 5 h, 5 h of it inferred
+late shift: press was idle for 7 h, and unobserved for 1 h
+```
+
+Windows are Periods that you choose. They may come in any order, overlap, repeat, leave gaps, take no time, or lie outside the log's period, and each is totalled on its own.
+
+`totals.rows` has a row for each window and key that has any active time, paused time or end. Each has a `key`, its `figures`, and a `window`, which is a position in your list. They're in the order of your windows, and within a window in the order of the keys' first spans in the pairing. `totals.figures(key, window)` gives the figures for any key in any Period, even if it has no row or no span.
+
+| Figure | |
+|-|-|
+| `active`, `paused` | A span of the key was open. Where spans nest, the innermost one decides, so no moment counts twice. |
+| `idle` | None was open. |
+| `unobserved` | It's outside the log's period. That's never idle, since nobody knows. |
+| `inferred_active`, `inferred_paused` | How much of `active` and of `paused` is inferred. If the span that decides a moment has an inferred start, that's its time before its first event. If it has an inferred end, it's its time after the last event that it, or a span nested in it, used. A window's edge makes nothing inferred. |
+| `observed_ends`, `inferred_ends` | How many of the key's spans ended, at any depth. An end on a border counts for the window that ends there, except that one at the very start of the period counts for a window that begins there. A window that takes no time counts none. |
+
+Two things can make a machine look idle when it wasn't:
+- **Anomalies add nothing.** So a run that `still_open: :anomaly` dropped shows as idle, though spans that stopped inside it still count.
+- **A pairing doesn't record its period.** If you give `total` a longer one than you gave `pair`, the extra time shows as idle, and not as unobserved.
+
+A million events over a year of eight-hour shifts took 0.1 to 0.7 seconds to total in test/large_totals.stet, with a key for every run or with very deep nesting. The time also grows with the number of rows, and a run that never stops has one in every later window, unless a timeout ends it.
 
 ## What's proved
 For every log, period and policy:
@@ -131,4 +194,4 @@ The proofs are checked for three kinds of key: an Int, a Text, and a record that
 
 Examples cover these. The dividing of stretches is also checked against each span's own events, and the rest against a separate model that ticks through each second. Both checks run on every order of five events and on generated logs, which are also moved to other times and scaled down to a microsecond, or have hundreds of events at one moment. Tuple and record keys are compared with Text ones. Generated logs of a daily job check that each day keeps its own span at depth 0, whichever stops are lost.
 
-test/importer.sh releases four programs that import the package, one of which is the example above, and checks what they print. A program that claims nothing about its spans has none of the package's claims to prove. One that does proves them again for its own key, which is tried for nine kinds of key in slow/keys.sh. The gate doesn't run that, so run it after changing a proof.
+test/importer.sh releases five programs that import the package, two of which are the examples above, and checks what they print. A program that claims nothing about its spans has none of the package's claims to prove. One that does proves them again for its own key, which is tried for nine kinds of key in slow/keys.sh. The gate doesn't run that, so run it after changing a proof.

@@ -40,6 +40,11 @@ readme_block 2 > ../expected
 release_and_run
 expect_no_proofs
 
+readme_block 3 > src/main.stet
+readme_block 4 > ../expected
+release_and_run
+expect_no_proofs
+
 # This one has keys that are tuples and records, and calls each of the package's functions.
 cat > src/main.stet <<'END'
 import local/spans { Period, Policy, Role }
@@ -75,6 +80,12 @@ fn main() {
   for span in by_tuple.spans {
     Console.print("{span.key.1}: {span.start.is_observed()} {span.active.map(part => part.length())}")
   }
+
+  for row in spans.total(by_record, period, [period]).rows {
+    Console.print("{row.key.number}: {row.figures.active} + {row.figures.paused}")
+  }
+
+  Console.print("{spans.total(by_tuple, period, []).figures(("a", 2), period).inferred_active}")
 }
 END
 
@@ -83,6 +94,9 @@ cat > ../expected <<'END'
 1: 750ms + 2s = 2.75s
 2: false [500ms]
 1: true [750ms]
+2: 500ms + 0s
+1: 750ms + 2s
+500ms
 END
 
 release_and_run
