@@ -1,7 +1,10 @@
 // What one key was doing at each moment, with its nested spans flattened.
 
-import ./coverage { Coverage }
-import ./span { Period, Span }
+part proofs/timeline
+
+import ./coverage { Coverage, are_ordered }
+import ./moments { State, are_by_start, is_open_at, state_by_order }
+import ./span { Period, Span, covering, is_paused_at }
 
 // A key's totals in a window. The first four add up to the window's length.
 pub data Figures {
@@ -31,14 +34,19 @@ pub type Timeline {
   observed_ends: List<Moment> = [],
   inferred_ends: List<Moment> = [],
 }
+  claim every now: Moment { not (@active.all.has(now) and @paused.all.has(now)) }
 
 // One kind of time, and the part of it that was inferred.
 type Time { all: Coverage = Coverage.empty(), inferred: Coverage = Coverage.empty() }
+  claim every now: Moment { @all.has(now) or not @inferred.has(now) }
 
 internal fn Timeline.empty() -> Timeline { Timeline {} }
 
 // The spans are all of one key, in order of their starts and then of their depths.
 internal fn Timeline.of<K: Owned>(spans: [Span<K>]) -> Timeline {
+  proved require are_by_start(spans)
+  claim every now: Moment { result.state_at(now) == state_by_order(spans, now) }
+
   var timeline = Timeline {
     observed_ends: ends_of(spans, is_observed: true),
     inferred_ends: ends_of(spans, is_observed: false),
@@ -47,11 +55,33 @@ internal fn Timeline.of<K: Owned>(spans: [Span<K>]) -> Timeline {
   // These are the positions of the spans that may still be open, with the innermost last.
   var open = List<Size>()
   for index, span in spans {
+    invariant every now: Moment {
+      timeline.state_at(now)
+        == if index < spans.size and spans[index].start.at <= now {
+          :idle
+        } else {
+          state_by_order(spans, now)
+        }
+    }
+
+    invariant every position in open { position < index }
+    invariant index == spans.size or has_open_spans(open, spans, index, spans[index].start.at)
+
     open.push(index)
 
     // This shares out the time from this span's start to the next one's.
     var from = span.start.at
     while open.last() is some(position) {
+      invariant every now: Moment {
+        timeline.state_at(now) == if from <= now { :idle } else { state_by_order(spans, now) }
+      }
+
+      invariant span.start.at <= from
+        and (index + 1 == spans.size or from <= spans[index + 1].start.at)
+      invariant every earlier in open { earlier <= index }
+      invariant has_open_spans(open, spans, index + 1, from)
+
+      proof last_open_decides(open, spans, index + 1, from)
       innermost = spans[position]
       if spans.get(index + 1) is some(next) and innermost.takes_in(next.start.at) {
         timeline.add(innermost, from, next.start.at, heard: next.start.at)
@@ -62,6 +92,8 @@ internal fn Timeline.of<K: Owned>(spans: [Span<K>]) -> Timeline {
       from = max(from, innermost.end.at)
       _ = open.pop()
     }
+
+    proof none_open_is_idle(open, spans, index + 1, from)
   }
 
   timeline
@@ -79,6 +111,18 @@ fn ends_of<K: Owned>(spans: [Span<K>], is_observed: Bool) -> List<Moment> {
 
 // Lets a span decide the time between `from` and `to`. The log shows that it lasted until `heard`.
 fn Timeline.add<K: Owned>(edit self, span: Span<K>, from: Moment, to: Moment, heard: Moment) {
+  proved require every now: Moment { now < from or @state_at(now) == :idle }
+  claim every now: Moment {
+    @state_at(now)
+      == if from <= now < to and is_open_at(span, now) {
+        state_given(span, heard, now)
+      } else {
+        (old self).state_at(now)
+      }
+  }
+
+  claim @observed_ends == old @observed_ends and @inferred_ends == old @inferred_ends
+
   @active.add(span.active, from, to, span.first_heard(), heard)
   @paused.add(span.paused, from, to, span.first_heard(), heard)
 }
@@ -86,9 +130,17 @@ fn Timeline.add<K: Owned>(edit self, span: Span<K>, from: Moment, to: Moment, he
 // Whatever is before `first` or after `last` is inferred. That's nothing at a start or an end that
 // was observed, since it has an event of its own.
 fn Time.add(edit self, stretches: [Period], from: Moment, to: Moment, first: Moment, last: Moment) {
+  proved require are_ordered(stretches) and @all.ends_by(from)
+  claim every now: Moment {
+    is_added = from <= now < to and covering(stretches, now) > 0
+    @all.has(now) == ((old self).all.has(now) or is_added)
+      and @inferred.has(now)
+        == ((old self).inferred.has(now) or (is_added and not (first <= now < last)))
+  }
+
   @all.add(stretches, from, to)
   @inferred.add(stretches, from, min(to, first))
-  @inferred.add(stretches, max(from, last), to)
+  @inferred.add(stretches, max(from, max(first, last)), to)
 }
 
 // `period` is the time that the log covers.
@@ -117,4 +169,9 @@ fn ends_in(ends: [Moment], window: Period, period: Period) -> Int {
 // An end on a border belongs to the time before it, unless that's where the log begins.
 fn counts_before(end: Moment, border: Moment, period: Period) -> Bool {
   end < border or (end == border and border != period.from)
+}
+
+pub spec fn Timeline.state_at(self, now: Moment) -> State {
+  if @active.all.has(now) { return :active(@active.inferred.has(now)) }
+  if @paused.all.has(now) { :paused(@paused.inferred.has(now)) } else { :idle }
 }
