@@ -4,7 +4,7 @@
 // fields, which may hold anything, so they stand for any key, time and role.
 import ./rules
 import ./span { are_in_sequence, covering }
-import ./spans { Event, Pairing, Period, Policy, Role, Span }
+import ./spans { Event, Pairing, Period, Policy, Role, Span, Totals }
 
 pub data Line { key: Int, at: Moment, role: Role }
 
@@ -142,6 +142,20 @@ pub fn pair_harmlessly(log: [(Job, Moment, Role)], period: Period, policy: Polic
   }
 
   pairing
+}
+
+// Each moment counts once, for any key and in any window.
+pub proof fn time_adds_up(totals: Totals<Int>, key: Int, window: Period) {
+  spec got = totals.figures(key, window)
+  claim got.active + got.paused + got.idle + got.unobserved == window.length()
+  claim min(got.active, got.paused) >= 0s and min(got.idle, got.unobserved) >= 0s
+}
+
+// Cutting a window in two changes no total.
+pub proof fn cut_changes_nothing(totals: Totals<Int>, key: Int, first: Period, second: Period) {
+  require first.to == second.from
+  claim totals.figures(key, Period { from: first.from, to: second.to })
+    .is_sum_of(totals.figures(key, first), totals.figures(key, second))
 }
 
 proof fn shared_event_is_used_twice(pairing: Pairing<Job>, i: Int, j: Int) {

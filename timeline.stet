@@ -2,7 +2,7 @@
 
 part proofs/timeline
 
-import ./coverage { Coverage, are_ordered }
+import ./coverage { Coverage, are_ordered, counts_each_moment }
 import ./moments { State, are_by_start, is_open_at, state_by_order }
 import ./span { Period, Span, covering, is_paused_at }
 
@@ -35,6 +35,7 @@ pub type Timeline {
   inferred_ends: List<Moment> = [],
 }
   claim every now: Moment { not (@active.all.has(now) and @paused.all.has(now)) }
+  claim @observed_ends.is_sorted() and @inferred_ends.is_sorted()
 
 // One kind of time, and the part of it that was inferred.
 type Time { all: Coverage = Coverage.empty(), inferred: Coverage = Coverage.empty() }
@@ -100,6 +101,8 @@ internal fn Timeline.of<K: Owned>(spans: [Span<K>]) -> Timeline {
 }
 
 fn ends_of<K: Owned>(spans: [Span<K>], is_observed: Bool) -> List<Moment> {
+  claim result.is_sorted()
+
   var ends = List<Moment>()
   for span in spans {
     if span.end.is_observed() == is_observed { ends.push(span.end.at) }
@@ -145,9 +148,13 @@ fn Time.add(edit self, stretches: [Period], from: Moment, to: Moment, first: Mom
 
 // `period` is the time that the log covers.
 internal fn Timeline.figures(self, window: Period, period: Period) -> Figures {
+  claim result.fills(window)
+  claim @gives(result, window, period)
+
   // This is the part of the window that's in the period. It takes no time if there's none.
   from = max(window.from, period.from)
   seen = Period { from, to: max(from, min(window.to, period.to)) }
+  proof totals_are_bounded(self, seen.from, seen.to)
   (active, paused) = (@active.all.time_in(seen), @paused.all.time_in(seen))
   Figures {
     active,
@@ -162,8 +169,17 @@ internal fn Timeline.figures(self, window: Period, period: Period) -> Figures {
 }
 
 fn ends_in(ends: [Moment], window: Period, period: Period) -> Int {
-  ends.partition_point(end => counts_before(end, window.to, period))
-    - ends.partition_point(end => counts_before(end, window.from, period))
+  proved require ends.is_sorted()
+  claim result == ends_before(ends, window.to, period) - ends_before(ends, window.from, period)
+
+  count_before(ends, window.to, period) - count_before(ends, window.from, period)
+}
+
+fn count_before(ends: [Moment], border: Moment, period: Period) -> Size {
+  proved require ends.is_sorted()
+  claim result == ends_before(ends, border, period)
+
+  ends.partition_point(end => counts_before(end, border, period))
 }
 
 // An end on a border belongs to the time before it, unless that's where the log begins.
@@ -174,4 +190,25 @@ fn counts_before(end: Moment, border: Moment, period: Period) -> Bool {
 pub spec fn Timeline.state_at(self, now: Moment) -> State {
   if @active.all.has(now) { return :active(@active.inferred.has(now)) }
   if @paused.all.has(now) { :paused(@paused.inferred.has(now)) } else { :idle }
+}
+
+// Each moment of the window counts once, and no more is inferred than there is.
+pub spec fn Figures.fills(self, window: Period) -> Bool {
+  @active.micros() + @paused.micros() + @idle.micros() + @unobserved.micros()
+      == window.length().micros()
+    and 0s <= @inferred_active <= @active
+    and 0s <= @inferred_paused <= @paused
+    and @idle >= 0s
+    and @unobserved >= 0s
+}
+
+pub spec fn Figures.is_sum_of(self, a: Figures, b: Figures) -> Bool {
+  @active.micros() == a.active.micros() + b.active.micros()
+    and @paused.micros() == a.paused.micros() + b.paused.micros()
+    and @idle.micros() == a.idle.micros() + b.idle.micros()
+    and @unobserved.micros() == a.unobserved.micros() + b.unobserved.micros()
+    and @inferred_active.micros() == a.inferred_active.micros() + b.inferred_active.micros()
+    and @inferred_paused.micros() == a.inferred_paused.micros() + b.inferred_paused.micros()
+    and @observed_ends == a.observed_ends + b.observed_ends
+    and @inferred_ends == a.inferred_ends + b.inferred_ends
 }

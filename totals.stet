@@ -38,6 +38,8 @@ internal fn Totals.of(spans: [Span<K>], period: Period, windows: [Period]) -> To
 
 // The figures for any key in any window, even if the key has no row there, or no span at all.
 pub fn Totals.figures(self, key: K, window: Period) -> Figures {
+  claim result.fills(window)
+
   timeline = @timelines.get(key) else return Timeline.empty().figures(window, @period)
   timeline.figures(window, @period)
 }

@@ -1,4 +1,5 @@
-// Why the sweep in `Timeline.of` gives each moment to the right span.
+// Why the sweep in `Timeline.of` gives each moment to the right span, and why the figures
+// that are read from a timeline add up.
 part of timeline
 
 // `open` is in order, and has each of the first `count` spans that ends after `from`.
@@ -54,4 +55,61 @@ proof fn none_open_is_idle<K: Owned>(open: [Size], spans: [Span<K>], count: Int,
   } by {
     unfold state_by_order(spans, now)
   }
+}
+
+// Each figure is the difference between two running totals.
+pub spec fn Timeline.gives(self, figures: Figures, window: Period, period: Period) -> Bool {
+  from = min(max(window.from, period.from), period.to)
+  to = min(max(window.to, period.from), period.to)
+  figures.fills(window)
+    and figures.active.micros() == growth(@active.all, from, to)
+    and figures.paused.micros() == growth(@paused.all, from, to)
+    and figures.inferred_active.micros() == growth(@active.inferred, from, to)
+    and figures.inferred_paused.micros() == growth(@paused.inferred, from, to)
+    and figures.unobserved.micros() == window.length().micros() - (to.micros() - from.micros())
+    and figures.observed_ends
+      == ends_before(@observed_ends, window.to, period)
+        - ends_before(@observed_ends, window.from, period)
+    and figures.inferred_ends
+      == ends_before(@inferred_ends, window.to, period)
+        - ends_before(@inferred_ends, window.from, period)
+}
+
+spec fn growth(coverage: Coverage, from: Moment, to: Moment) -> Int {
+  coverage.total_by(to) - coverage.total_by(from)
+}
+
+spec fn ends_before(ends: [Moment], border: Moment, period: Period) -> Int {
+  ends.count(end => counts_before(end, border, period))
+}
+
+proof fn totals_are_bounded(timeline: Timeline, from: Moment, to: Moment) {
+  require from <= to
+  decreases to.micros() - from.micros()
+
+  spec active = growth(timeline.active.all, from, to)
+  spec paused = growth(timeline.paused.all, from, to)
+  claim 0 <= growth(timeline.active.inferred, from, to) <= active
+  claim 0 <= growth(timeline.paused.inferred, from, to) <= paused
+  claim active + paused <= to.micros() - from.micros()
+
+  if from < to {
+    totals_are_bounded(timeline, from, to - 1us)
+    totals_count_moment(timeline, to - 1us, to)
+  }
+}
+
+proof fn totals_count_moment(timeline: Timeline, now: Moment, next: Moment) {
+  require next - now == 1us
+
+  spec state = timeline.state_at(now)
+  claim growth(timeline.active.all, now, next) == Int(state is :active(_))
+  claim growth(timeline.paused.all, now, next) == Int(state is :paused(_))
+  claim growth(timeline.active.inferred, now, next) == Int(state is :active(true))
+  claim growth(timeline.paused.inferred, now, next) == Int(state is :paused(true))
+
+  counts_each_moment(timeline.active.all, now, next)
+  counts_each_moment(timeline.paused.all, now, next)
+  counts_each_moment(timeline.active.inferred, now, next)
+  counts_each_moment(timeline.paused.inferred, now, next)
 }
