@@ -113,6 +113,13 @@ pub fn total<K: Key + Copy + Owned>(
   period: Period,
   windows: [Period],
 ) -> Totals<K> {
+  // The figures are those that the key's spans call for. moments.stet defines these terms.
+  claim every key: K {
+    every window: Period {
+      result.figures(key, window).follow(totals.spans_of(paired.spans, key), window, period)
+    }
+  }
+
   Totals<K>.of(paired.spans, period, windows)
 }
 

@@ -3,7 +3,9 @@
 part proofs/timeline
 
 import ./coverage { Coverage, are_ordered, counts_each_moment }
-import ./moments { State, are_by_start, is_open_at, state_by_order }
+import ./moments {
+  State, are_by_start, count_ends, counts_for, is_open_at, is_state_at, state_by_order,
+}
 import ./span { Period, Span, covering, is_paused_at }
 
 // A key's totals in a window. The first four add up to the window's length.
@@ -47,6 +49,7 @@ internal fn Timeline.empty() -> Timeline { Timeline {} }
 internal fn Timeline.of<K: Owned>(spans: [Span<K>]) -> Timeline {
   proved require are_by_start(spans)
   claim every now: Moment { result.state_at(now) == state_by_order(spans, now) }
+  claim result.has_ends_of(spans)
 
   var timeline = Timeline {
     observed_ends: ends_of(spans, is_observed: true),
@@ -101,10 +104,12 @@ internal fn Timeline.of<K: Owned>(spans: [Span<K>]) -> Timeline {
 }
 
 fn ends_of<K: Owned>(spans: [Span<K>], is_observed: Bool) -> List<Moment> {
-  claim result.is_sorted()
+  claim result.is_sorted() and are_ends_of(result, spans, is_observed)
 
   var ends = List<Moment>()
-  for span in spans {
+  for done, span in spans {
+    invariant are_ends_of(ends, spans[..done], is_observed)
+
     if span.end.is_observed() == is_observed { ends.push(span.end.at) }
   }
 
@@ -211,4 +216,30 @@ pub spec fn Figures.is_sum_of(self, a: Figures, b: Figures) -> Bool {
     and @inferred_paused.micros() == a.inferred_paused.micros() + b.inferred_paused.micros()
     and @observed_ends == a.observed_ends + b.observed_ends
     and @inferred_ends == a.inferred_ends + b.inferred_ends
+}
+
+// The window is one microsecond long, and that's counted as `state`.
+internal spec fn Figures.is_one_moment_of(self, state: State) -> Bool {
+  @active.micros() == Int(state is :active(_))
+    and @paused.micros() == Int(state is :paused(_))
+    and @idle.micros() == Int(state is :idle)
+    and @inferred_active.micros() == Int(state is :active(true))
+    and @inferred_paused.micros() == Int(state is :paused(true))
+}
+
+// The figures are those that a key's spans call for. Of time in the period, this only speaks for a
+// window that's one microsecond long. Any other is the sum of those, by `cut_changes_nothing`.
+pub spec fn Figures.follow<K: Owned>(
+  self,
+  spans: [Span<K>],
+  window: Period,
+  period: Period,
+) -> Bool {
+  seen = max(0s, min(window.to, period.to) - max(window.from, period.from))
+  @unobserved == window.length() - seen
+    and @observed_ends == count_ends(spans, true, window, period)
+    and @inferred_ends == count_ends(spans, false, window, period)
+    and (window.length() != 1us or seen == 0s or any state: State {
+      is_state_at(state, spans, window.from) and @is_one_moment_of(state)
+    })
 }

@@ -113,3 +113,45 @@ proof fn totals_count_moment(timeline: Timeline, now: Moment, next: Moment) {
   counts_each_moment(timeline.active.inferred, now, next)
   counts_each_moment(timeline.paused.inferred, now, next)
 }
+
+spec fn are_ends_of<K: Owned>(ends: [Moment], spans: [Span<K>], is_observed: Bool) -> Bool {
+  every window: Period {
+    every period: Period {
+      ends.count(end => counts_for(end, window, period))
+        == count_ends(spans, is_observed, window, period)
+    }
+  }
+}
+
+pub spec fn Timeline.has_ends_of<K: Owned>(self, spans: [Span<K>]) -> Bool {
+  are_ends_of(@observed_ends, spans, true) and are_ends_of(@inferred_ends, spans, false)
+}
+
+pub spec fn Timeline.is_of<K: Owned>(self, spans: [Span<K>]) -> Bool {
+  opaque
+  @has_ends_of(spans) and every now: Moment { is_state_at(@state_at(now), spans, now) }
+}
+
+pub proof fn figures_follow_spans<K: Owned>(
+  timeline: Timeline,
+  spans: [Span<K>],
+  figures: Figures,
+  window: Period,
+  period: Period,
+) {
+  require timeline.is_of(spans) and timeline.gives(figures, window, period)
+  claim figures.follow(spans, window, period)
+
+  ends_are_between(timeline.observed_ends, window, period)
+  ends_are_between(timeline.inferred_ends, window, period)
+  if window.length() == 1us and period.from <= window.from < period.to {
+    totals_count_moment(timeline, window.from, window.to)
+    prove is_state_at(timeline.state_at(window.from), spans, window.from)
+    prove figures.is_one_moment_of(timeline.state_at(window.from))
+  }
+}
+
+proof fn ends_are_between(ends: [Moment], window: Period, period: Period) {
+  claim ends_before(ends, window.to, period) - ends_before(ends, window.from, period)
+    == ends.count(end => counts_for(end, window, period))
+}
