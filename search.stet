@@ -4,8 +4,10 @@
 // too slow. This halves the windows again and again, and drops a key as soon as it has no run in
 // the time that a half reaches over. It takes O(log windows) lookups for each span and each match.
 
+part proofs/search
+
 import ./span { Period }
-import ./timeline { Timeline }
+import ./timeline { Timeline, wider_window_shows_run }
 
 // A window, and its position in the caller's list.
 pub data Window { index: Size, period: Period }
@@ -25,15 +27,43 @@ internal fn matches<K: Owned>(
   windows: [Period],
   period: Period,
 ) -> List<Match<K>> {
+  claim every one in result { one.is_right(candidates, windows, period) }
+  claim every index in 0..windows.size {
+    any one in result { one.window.index == index }
+  }
+
+  claim every j, one in result {
+    every i in 0..j { result[i].window.index < one.window.index }
+  }
+
   var numbered = List.filled_by(windows.size, index => Window { index, period: windows[index] })
+  proof each_is_numbered_once(numbered)
   numbered.sort_by(window => window.period.from)
 
   var found = List<Match<K>>()
   var groups: List<Group<K>> = [Group { windows: numbered, candidates }]
   while groups.pop() is some(group) {
+    decreases groups.sum(one => max(1, 2 * one.windows.size - 1))
+    invariant every one in found { one.is_right(candidates, windows, period) }
+    invariant every one in groups {
+      every window in one.windows {
+        window.is_in(windows) and keeps_all(one.candidates, candidates, window.period, period)
+      }
+    }
+
+    invariant every index in 0..windows.size {
+      found.count(one => one.window.index == index)
+          + groups.sum(one => one.windows.count(window => window.index == index))
+        == 1
+    }
+
     whole = reach(group.windows) else continue
-    remaining = group.candidates.filter(one => one.timeline.figures(whole, period).shows_run())
+    remaining = group.candidates.filter(one => one.timeline.shows_run(whole, period))
+    prove identical(remaining, running_in(group.candidates, whole, period))
+    proof narrowing_keeps_all(group.candidates, remaining, whole, period)
     if group.windows is [window] {
+      prove whole == window.period
+      prove identical(remaining, running_in(candidates, window.period, period))
       found.push(Match { window, candidates: remaining })
     } else {
       half = group.windows.size / 2
@@ -43,11 +73,20 @@ internal fn matches<K: Owned>(
   }
 
   found.sort_by(one => one.window.index)
+  proof each_is_found_once(found, windows.size)
   found
 }
 
 // The shortest period that has all of the windows in it, or none if there are none.
 fn reach(windows: [Window]) -> Period? {
+  claim (result is none) == windows.is_empty()
+  claim if windows is [only] { result == only.period }
+  claim if result is some(whole) {
+    every window in windows {
+      whole.from <= window.period.from and window.period.to <= whole.to
+    }
+  }
+
   var whole = (try windows.first()).period
   for window in windows {
     whole = Period {
@@ -57,4 +96,20 @@ fn reach(windows: [Window]) -> Period? {
   }
 
   whole
+}
+
+pub spec fn Match.is_right(self, all: [Candidate<K>], windows: [Period], period: Period) -> Bool {
+  @window.is_in(windows) and identical(@candidates, running_in(all, @window.period, period))
+}
+
+pub spec fn Window.is_in(self, windows: [Period]) -> Bool {
+  @index < windows.size and windows[@index] == @period
+}
+
+pub spec fn running_in<K: Owned>(
+  candidates: [Candidate<K>],
+  window: Period,
+  period: Period,
+) -> [Candidate<K>] {
+  candidates.filter(one => one.timeline.has_run(window, period))
 }

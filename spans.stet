@@ -120,6 +120,9 @@ pub fn total<K: Key + Copy + Owned>(
     }
   }
 
+  claim result.has_rows_for(windows)
+  claim terminates
+
   Totals<K>.of(paired.spans, period, windows)
 }
 

@@ -24,11 +24,6 @@ pub data Figures {
   inferred_ends: Int = 0,
 }
 
-// It has any active time, paused time or end.
-internal fn Figures.shows_run(self) -> Bool {
-  @active > 0s or @paused > 0s or @observed_ends > 0 or @inferred_ends > 0
-}
-
 pub type Timeline {
   active: Time = Time {},
   paused: Time = Time {},
@@ -173,6 +168,14 @@ internal fn Timeline.figures(self, window: Period, period: Period) -> Figures {
   }
 }
 
+// The key has any active time, paused time or end in the window.
+internal fn Timeline.shows_run(self, window: Period, period: Period) -> Bool {
+  claim result == @has_run(window, period)
+
+  got = @figures(window, period)
+  got.active > 0s or got.paused > 0s or got.observed_ends > 0 or got.inferred_ends > 0
+}
+
 fn ends_in(ends: [Moment], window: Period, period: Period) -> Int {
   proved require ends.is_sorted()
   claim result == ends_before(ends, window.to, period) - ends_before(ends, window.from, period)
@@ -242,4 +245,13 @@ pub spec fn Figures.follow<K: Owned>(
     and (window.length() != 1us or seen == 0s or any state: State {
       is_state_at(state, spans, window.from) and @is_one_moment_of(state)
     })
+}
+
+pub spec fn Timeline.has_run(self, window: Period, period: Period) -> Bool {
+  opaque
+  @figures(window, period).has_time_or_end()
+}
+
+pub spec fn Figures.has_time_or_end(self) -> Bool {
+  @active > 0s or @paused > 0s or @observed_ends > 0 or @inferred_ends > 0
 }

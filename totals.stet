@@ -1,7 +1,7 @@
 // Each key's totals in the caller's windows.
 
 import ./moments
-import ./search { Candidate }
+import ./search { Candidate, Match }
 import ./span { Period, Span }
 import ./timeline { Figures, Timeline, figures_follow_spans }
 
@@ -32,19 +32,69 @@ internal fn Totals.of(spans: [Span<K>], period: Period, windows: [Period]) -> To
     )
   }
 
-  timelines = timelines_of(spans)
-  var candidates = List<Candidate<K>>()
-  for key, timeline in timelines { candidates.push(Candidate { key, timeline }) }
+  claim result.has_rows_for(windows)
 
-  var rows = List<Row<K>>()
-  for found in search.matches(candidates, windows, period) {
-    for one in found.candidates {
-      figures = one.timeline.figures(found.window.period, period)
-      rows.push(Row { window: found.window.index, key: one.key, figures })
+  timelines = timelines_of(spans)
+  Totals { rows: rows_of(timelines, windows, period), period, timelines }
+}
+
+fn rows_of<K: Key + Copy + Owned>(
+  timelines: Map<K, Timeline>,
+  windows: [Period],
+  period: Period,
+) -> List<Row<K>> {
+  claim every row in result { is_right(row, timelines, windows, period) }
+  claim every index, window in windows {
+    every key, timeline in timelines {
+      not timeline.has_run(window, period) or has_row(result, index, key)
     }
   }
 
-  Totals { rows, period, timelines }
+  claim are_by_window(result)
+
+  var rows = List<Row<K>>()
+  matches = search.matches(candidates_of(timelines), windows, period)
+  for done, found in matches {
+    invariant are_by_window(rows)
+      and every row in rows { is_right(row, timelines, windows, period) }
+    invariant done == matches.size or every row in rows { row.window < matches[done].window.index }
+    invariant every earlier in matches[..done] {
+      every one in earlier.candidates { has_row(rows, earlier.window.index, one.key) }
+    }
+
+    proof search.filter_keeps_keys_distinct(candidates_of(timelines), found.window.period, period)
+    add_rows(edit rows, found, period)
+  }
+
+  rows
+}
+
+fn add_rows<K: Key + Copy + Owned>(edit rows: List<Row<K>>, found: Match<K>, period: Period) {
+  claim rows.size == old rows.size + found.candidates.size
+    and identical(rows[..old rows.size], old rows)
+  claim every i, one in found.candidates {
+    row = rows[old rows.size + i]
+    row.window == found.window.index
+      and row.key == one.key
+      and row.figures == one.timeline.figures(found.window.period, period)
+  }
+
+  for one in found.candidates {
+    figures = one.timeline.figures(found.window.period, period)
+    rows.push(Row { window: found.window.index, key: one.key, figures })
+  }
+}
+
+fn candidates_of<K: Key + Copy + Owned>(timelines: Map<K, Timeline>) -> List<Candidate<K>> {
+  claim result.size == timelines.size
+  claim every i, entry in timelines.entry_list() {
+    identical(result[i].key, entry.key) and identical(result[i].timeline, entry.value)
+  }
+
+  var candidates = List<Candidate<K>>()
+  for key, timeline in timelines { candidates.push(Candidate { key, timeline }) }
+
+  candidates
 }
 
 fn timelines_of<K: Key + Copy + Owned>(spans: [Span<K>]) -> Map<K, Timeline> {
@@ -88,3 +138,42 @@ pub spec fn spans_of<K: Key + Copy + Owned>(spans: [Span<K>], key: K) -> [Span<K
 }
 
 spec fn Totals.timeline(self, key: K) -> Timeline { @timelines.get(key) else Timeline.empty() }
+
+// The rows are in the order of the windows, and have the figures that a lookup gives. A window and
+// a key have one exactly if those show any active time, paused time or end.
+pub spec fn Totals.has_rows_for(self, windows: [Period]) -> Bool {
+  are_by_window(@rows)
+    and (every row in @rows {
+      row.window < windows.size and row.figures == @figures(row.key, windows[row.window])
+    })
+    and every index, window in windows {
+      every key: K {
+        has_row(@rows, index, key) == @figures(key, window).has_time_or_end()
+      }
+    }
+}
+
+spec fn has_row<K: Key + Copy + Owned>(rows: [Row<K>], window: Int, key: K) -> Bool {
+  any row in rows { row.window == window and row.key == key }
+}
+
+// No window has two rows for a key.
+spec fn are_by_window<K: Key + Copy + Owned>(rows: [Row<K>]) -> Bool {
+  every j, row in rows {
+    every i in 0..j {
+      rows[i].window < row.window or (rows[i].window == row.window and rows[i].key != row.key)
+    }
+  }
+}
+
+spec fn is_right<K: Key + Copy + Owned>(
+  row: Row<K>,
+  timelines: Map<K, Timeline>,
+  windows: [Period],
+  period: Period,
+) -> Bool {
+  row.window < windows.size
+    and timelines.get(row.key) is some(timeline)
+    and row.figures == timeline.figures(windows[row.window], period)
+    and row.figures.has_time_or_end()
+}

@@ -155,3 +155,22 @@ proof fn ends_are_between(ends: [Moment], window: Period, period: Period) {
   claim ends_before(ends, window.to, period) - ends_before(ends, window.from, period)
     == ends.count(end => counts_for(end, window, period))
 }
+
+pub proof fn wider_window_shows_run(
+  timeline: Timeline,
+  window: Period,
+  whole: Period,
+  period: Period,
+) {
+  require whole.from <= window.from and window.to <= whole.to
+  claim if timeline.has_run(window, period) { timeline.has_run(whole, period) }
+
+  spec before = Period { from: whole.from, to: window.from }
+  spec after = Period { from: window.to, to: whole.to }
+  prove timeline.gives(timeline.figures(before, period), before, period)
+  prove timeline.gives(timeline.figures(after, period), after, period)
+  ends_are_between(timeline.observed_ends, before, period)
+  ends_are_between(timeline.observed_ends, after, period)
+  ends_are_between(timeline.inferred_ends, before, period)
+  ends_are_between(timeline.inferred_ends, after, period)
+}
