@@ -2,9 +2,13 @@
 //
 // A function that takes closures is proved for those that it's given. These just read a line's
 // fields, which may hold anything, so they stand for any key, time and role.
+part proofs/proved
+
+import ./moments { is_innermost, is_open_at, is_state_at, state_in }
 import ./rules
 import ./span { are_in_sequence, covering }
-import ./spans { Event, Pairing, Period, Policy, Role, Span, Totals }
+import ./spans { Event, Figures, Pairing, Period, Policy, Role, Span, Totals }
+import ./totals { spans_of }
 
 pub data Line { key: Int, at: Moment, role: Role }
 
@@ -28,7 +32,28 @@ pub fn pair_any_log(log: [Line], period: Period, policy: Policy) -> Pairing<Int>
     }
   }
 
-  spans.pair(log, line => line.key, line => line.at, line => line.role, period, policy)
+  claim are_tidy(result.spans, log, period)
+  claim every span in result.spans { span.depth == 0 or policy.second_start == :nest }
+
+  pairing = spans.pair(log, line => line.key, line => line.at, line => line.role, period, policy)
+  proof spans_are_nested(pairing, policy)
+  prove every span in pairing.spans {
+    any its_log: List<Event> {
+      rules.agrees_with_log(pairing, log[span.events[0].index].key, its_log, period, policy)
+    }
+  }
+
+  prove every inner in pairing.spans {
+    every its_log: List<Event> {
+      if rules.agrees_with_log(pairing, inner.key, its_log, period, policy) {
+        every outer in pairing.spans { is_deeper_if_later(outer, inner) }
+      }
+    }
+  } by {
+    later_spans_are_deeper(pairing, inner.key, its_log, period, policy)
+  }
+
+  pairing
 }
 
 pub data Job { host: Text, attempt: (Int, Int) }
@@ -145,20 +170,90 @@ pub fn pair_harmlessly(log: [(Job, Moment, Role)], period: Period, policy: Polic
 }
 
 // Each moment counts once, for any key and in any window.
-pub proof fn time_adds_up(totals: Totals<Int>, key: Int, window: Period) {
-  spec got = totals.figures(key, window)
+pub proof fn time_adds_up(all: Totals<Int>, key: Int, window: Period) {
+  spec got = all.figures(key, window)
   claim got.active + got.paused + got.idle + got.unobserved == window.length()
   claim min(got.active, got.paused) >= 0s and min(got.idle, got.unobserved) >= 0s
 }
 
 // Cutting a window in two changes no total.
-pub proof fn cut_changes_nothing(totals: Totals<Int>, key: Int, first: Period, second: Period) {
+pub proof fn cut_changes_nothing(all: Totals<Int>, key: Int, first: Period, second: Period) {
   require first.to == second.from
-  claim totals.figures(key, Period { from: first.from, to: second.to })
-    .is_sum_of(totals.figures(key, first), totals.figures(key, second))
+  claim all.figures(key, Period { from: first.from, to: second.to })
+    .is_sum_of(all.figures(key, first), all.figures(key, second))
 }
 
-proof fn shared_event_is_used_twice(pairing: Pairing<Job>, i: Int, j: Int) {
+// The rule for totals speaks of a key's innermost span, and there always is one if any is open.
+pub proof fn one_span_decides(log: [Line], period: Period, policy: Policy, key: Int, now: Moment) {
+  spec own = spans_of(pair_any_log(log, period, policy).spans, key)
+  claim if any span in own { is_open_at(span, now) } {
+    any span in own { is_innermost(span, own, now) }
+  } by {
+    key_is_tidy(pair_any_log(log, period, policy).spans, log, period, key)
+    deepest_is_innermost(own, now)
+  }
+}
+
+// A guess is never reported as fact. This is worded without the terms of moments.stet. The window
+// is one microsecond long, and any other is the sum of such windows.
+pub fn total_harmlessly(
+  log: [Line],
+  period: Period,
+  policy: Policy,
+  windows: [Period],
+  key: Int,
+  window: Period,
+) -> Figures {
+  require window.length() == 1us
+
+  spec now = window.from
+  spec all = pair_any_log(log, period, policy).spans
+
+  // Time is only observed between two of the key's lines.
+  claim if has_observed_time(result) {
+    (any line in log { line.key == key and line.at <= now })
+      and any line in log { line.key == key and now < line.at }
+  }
+
+  // Nothing is observed between a key's last event and an end that follows it.
+  claim every span in all {
+    if span.key == key and span.start.at <= now < span.end.at and has_observed_time(result) {
+      any other in all {
+        other.key == key and any event in other.events { now < event.at <= span.end.at }
+      }
+    }
+  }
+
+  // Unless spans nest, a span's time is only observed between two of its own events.
+  claim every span in all {
+    if span.key == key
+        and span.start.at <= now < span.end.at
+        and has_observed_time(result)
+        and policy.second_start != :nest {
+      span.events[0].at <= now < span.events[span.events.size - 1].at
+    }
+  }
+
+  // An end is only observed where the log has a stop.
+  claim if result.observed_ends > 0 {
+    any line in log {
+      line.key == key and line.role == :stop and window.from <= line.at <= window.to
+    }
+  }
+
+  pairing = pair_any_log(log, period, policy)
+  got = spans.total(pairing, period, windows).figures(key, window)
+  prove got.follow(spans_of(pairing.spans, key), window, period)
+  proof observed_end_has_stop(pairing.spans, log, period, key, got, window)
+  proof observed_time_is_shown(pairing.spans, log, period, key, got, window)
+  got
+}
+
+pub spec fn has_observed_time(figures: Figures) -> Bool {
+  figures.active > figures.inferred_active or figures.paused > figures.inferred_paused
+}
+
+proof fn shared_event_is_used_twice<K: Owned>(pairing: Pairing<K>, i: Int, j: Int) {
   require 0 <= i < j < pairing.spans.size
   claim if pairing.spans[i].events == pairing.spans[j].events {
     pairing.uses(pairing.spans[j].events[0]) >= 2

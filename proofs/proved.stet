@@ -1,0 +1,221 @@
+// What the laws about totals need to know of the spans that pairing gives.
+part of proved
+
+// The spans use lines of the log, and two of a key that are open together are nested.
+pub spec fn are_tidy(all: [Span<Int>], log: [Line], period: Period) -> Bool {
+  (every span in all {
+    span.is_within(period)
+      and (span.start.is_observed() or span.start.at == period.from)
+      and every event in span.events {
+        log.has(Line { key: span.key, at: event.at, role: event.role })
+      }
+  })
+    and every a in all {
+      every b in all { a.key != b.key or are_apart_or_nested(a, b) }
+    }
+    and every outer in all {
+      every inner in all { is_deeper_if_later(outer, inner) }
+    }
+}
+
+// A span that never stopped is around any of its key that starts later.
+spec fn is_deeper_if_later(outer: Span<Int>, inner: Span<Int>) -> Bool {
+  if outer.key == inner.key
+      and outer.end.basis is :period_edge | :last_event
+      and inner.start.is_observed()
+      and outer.start.at < inner.start.at {
+    outer.depth < inner.depth
+  } else {
+    true
+  }
+}
+
+proof fn later_spans_are_deeper(
+  pairing: Pairing<Int>,
+  key: Int,
+  its_log: [Event],
+  period: Period,
+  policy: Policy,
+) {
+  require rules.agrees_with_log(pairing, key, its_log, period, policy)
+  claim every outer in pairing.spans {
+    every inner in pairing.spans { inner.key != key or is_deeper_if_later(outer, inner) }
+  }
+}
+
+spec fn are_apart_or_nested(a: Span<Int>, b: Span<Int>) -> Bool {
+  identical(a, b)
+    or a.end.at <= b.start.at
+    or b.end.at <= a.start.at
+    or rules.is_nested(a, b)
+    or rules.is_nested(b, a)
+}
+
+spec fn are_well_nested(own: [Span<Int>]) -> Bool {
+  every a in own {
+    every b in own { are_apart_or_nested(a, b) }
+  }
+}
+
+proof fn spans_are_nested(pairing: Pairing<Int>, policy: Policy) {
+  require rules.overlap_only_by_nesting(pairing.spans, policy)
+  require every span in pairing.spans { pairing.uses(span.events[0]) == 1 }
+  claim every a in pairing.spans {
+    every b in pairing.spans { a.key != b.key or are_apart_or_nested(a, b) }
+  }
+
+  prove every j, later in pairing.spans {
+    every i in 0..j { pairing.spans[i].events != later.events }
+  } by {
+    shared_event_is_used_twice(pairing, i, j)
+  }
+}
+
+proof fn key_is_tidy(all: [Span<Int>], log: [Line], period: Period, key: Int) {
+  require are_tidy(all, log, period)
+
+  spec own = spans_of(all, key)
+  claim are_well_nested(own)
+  claim every span in own {
+    span.is_within(period) and (span.start.is_observed() or span.start.at == period.from)
+  }
+}
+
+proof fn deepest_is_innermost(own: [Span<Int>], now: Moment) {
+  require are_well_nested(own)
+  claim if any span in own { is_open_at(span, now) } {
+    any span in own { is_innermost(span, own, now) }
+  }
+
+  deepest_exists(own, now)
+}
+
+proof fn deepest_exists(own: [Span<Int>], now: Moment) {
+  claim if any span in own { is_open_at(span, now) } {
+    any span in own {
+      is_open_at(span, now)
+        and every other in own { not is_open_at(other, now) or other.depth <= span.depth }
+    }
+  }
+
+  if not own.is_empty() { deepest_exists(own[..own.size - 1], now) }
+}
+
+proof fn observed_time_is_between_events(
+  own: [Span<Int>],
+  got: Figures,
+  window: Period,
+  period: Period,
+) {
+  require window.length() == 1us and are_well_nested(own)
+  require got.fills(window) and got.follow(own, window, period)
+  require every span in own {
+    span.is_within(period) and (span.start.is_observed() or span.start.at == period.from)
+  }
+
+  spec now = window.from
+  claim if has_observed_time(got) {
+    any span in own {
+      is_innermost(span, own, now)
+        and span.events[0].at <= now
+        and (now < span.events[span.events.size - 1].at or any inner in own {
+          inner.start.is_observed() and moments.starts_inside(inner, span, now)
+        })
+    }
+  }
+
+  deepest_is_innermost(own, now)
+}
+
+// The span decides the moment, and has an event on either side of it, or a later one inside it.
+spec fn is_shown_by(span: Span<Int>, all: [Span<Int>], now: Moment) -> Bool {
+  is_open_at(span, now)
+    and span.events[0].at <= now
+    and (every other in all {
+      other.key != span.key
+        or not is_open_at(other, now)
+        or identical(other, span)
+        or rules.is_nested(span, other)
+    })
+    and (now < span.events[span.events.size - 1].at or any inner in all {
+      inner.key == span.key
+        and inner.start.is_observed()
+        and now < inner.start.at <= span.end.at
+        and (inner.start.at < span.end.at or span.end.basis is :period_edge | :last_event)
+    })
+}
+
+proof fn observed_time_is_shown(
+  all: [Span<Int>],
+  log: [Line],
+  period: Period,
+  key: Int,
+  got: Figures,
+  window: Period,
+) {
+  require window.length() == 1us and are_tidy(all, log, period)
+  require got.fills(window) and got.follow(spans_of(all, key), window, period)
+  claim not has_observed_time(got) or is_between_events(all, log, key, window.from)
+
+  if has_observed_time(got) {
+    key_is_tidy(all, log, period, key)
+    observed_time_is_between_events(spans_of(all, key), got, window, period)
+    prove any span in all { span.key == key and is_shown_by(span, all, window.from) }
+    shown_moment_is_between_events(all, log, period, key, window.from)
+  }
+}
+
+spec fn is_between_events(all: [Span<Int>], log: [Line], key: Int, now: Moment) -> Bool {
+  (any line in log { line.key == key and line.at <= now })
+    and (any line in log { line.key == key and now < line.at })
+    and (every span in all {
+      if span.key == key and is_open_at(span, now) {
+        any other in all {
+          other.key == key and any event in other.events { now < event.at <= span.end.at }
+        }
+      }
+    })
+    and ((any span in all { span.depth > 0 }) or every span in all {
+      span.key != key
+        or not is_open_at(span, now)
+        or span.events[0].at <= now < span.events[span.events.size - 1].at
+    })
+}
+
+proof fn shown_moment_is_between_events(
+  all: [Span<Int>],
+  log: [Line],
+  period: Period,
+  key: Int,
+  now: Moment,
+) {
+  require are_tidy(all, log, period)
+  require any span in all { span.key == key and is_shown_by(span, all, now) }
+  claim is_between_events(all, log, key, now)
+}
+
+proof fn observed_end_has_stop(
+  all: [Span<Int>],
+  log: [Line],
+  period: Period,
+  key: Int,
+  got: Figures,
+  window: Period,
+) {
+  require are_tidy(all, log, period) and got.follow(spans_of(all, key), window, period)
+  claim if got.observed_ends > 0 {
+    any line in log {
+      line.key == key and line.role == :stop and window.from <= line.at <= window.to
+    }
+  }
+
+  if got.observed_ends > 0 {
+    prove any span in spans_of(all, key) {
+      span.end.is_observed() and moments.counts_for(span.end.at, window, period)
+    }
+
+    prove every span in all {
+      not span.end.is_observed() or log.has(Line { key: span.key, at: span.end.at, role: :stop })
+    }
+  }
+}
