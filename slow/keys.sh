@@ -19,7 +19,7 @@ status=0
 for key in 'Text' 'Text?' 'Int?' 'List<Text>' '[u8; 4]' '(Text, Int?)' 'Job' 'Job?' 'Source'; do
   rm -rf proofs
   cat > src/main.stet <<END
-import local/spans { Event, Pairing, Period, Policy, Role }
+import local/spans { Event, Figures, Pairing, Period, Policy, Role }
 
 pub data Job { host: Text, user: Text? }
 pub type Source = console | remote(Text)
@@ -34,10 +34,17 @@ fn runs(log: [Line], period: Period, policy: Policy) -> Pairing<$key> {
   spans.pair(log, line => line.key, line => line.at, line => line.role, period, policy)
 }
 
+fn first_row(pairing: Pairing<$key>, period: Period, shift: Period) -> Figures? {
+  claim if result is some(got) { got.active + got.paused + got.idle + got.unobserved == shift.length() }
+
+  spans.total(pairing, period, [shift]).rows.first()?.figures
+}
+
 fn main() {
   period = Period { from: Moment.epoch(), to: Moment.epoch() }
   policy = Policy { second_start: :nest, orphaned_stop: :anomaly, still_open: :anomaly }
-  Console.print("{runs([], period, policy).spans.size}")
+  pairing = runs([], period, policy)
+  Console.print("{pairing.spans.size} {first_row(pairing, period, period) is none}")
 }
 END
 
