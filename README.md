@@ -181,9 +181,18 @@ For every log, period and policy:
 - A `:never_stopped` event is less than `max_length` before the period's end, and its key has some event less than `max_silence` before that end. Unless spans nest, no span of its key uses a later event, and under `:restart` no later start is dropped too.
 - If a span was open for an event that's `:already_paused` or `:not_paused`, the last pause or resume that the innermost such span had used was of the same kind, or the event is a resume and the span had used neither.
 
-Pairing also ends and doesn't panic, provided that your three functions do the same.
+**Totals,** for every key and window, given the period that the log was paired with
+- A key's active, paused, idle and unobserved time add up to the window's length. None is negative, and no more time is inferred than is active or paused.
+- Cutting a window in two changes no total: every figure of the two parts adds up to that of the whole.
+- The unobserved time is exactly the part of the window that's outside the period. A moment in the period is idle exactly if no span of the key is open, and otherwise is active or paused as the innermost open span is.
+- That moment is inferred exactly if it's before the first event of a span whose start was inferred, or if the span's end was inferred and it has no later event and no span of its key starts later while it's open.
+- So a guess is never reported as observed. Active or paused time is only observed between two of the key's events. In any span, a moment is only observed if a span of its key used a later event by that span's end, and unless spans nest, only between two of the span's own. A window only has an observed end if the log has a stop of the key in it or on its border.
+- The two counts of ends are exactly those of the key's spans, by the rule for borders above.
+- A window and a key have one row if they have any active time, paused time or end, and otherwise none. It has the figures that a lookup gives, and the rows are in the order of your windows.
 
-The proofs are checked for three kinds of key: an Int, a Text, and a record that holds a tuple. They speak of the spans in the result, and so say little about one that `still_open: :anomaly` dropped. rules.stet defines their terms, and proved.stet states the main ones for one call, along with the harms that they rule out. Nothing is left to a check at run time, except that a Period or a timeout that you build is tested for being valid.
+Pairing and totalling also end and don't panic, provided that your three functions do the same.
+
+The proofs of pairing are checked for three kinds of key: an Int, a Text, and a record that holds a tuple. Those of totals are checked for an Int. They speak of the spans in the result, and so say little about one that `still_open: :anomaly` dropped. rules.stet and moments.stet define their terms, and proved.stet states the main ones for one call, along with the harms that they rule out. Nothing is left to a check at run time, except that a Period or a timeout that you build is tested for being valid.
 
 ## What's only tested
 - The exact depths. It's proved only that they're 0 without nesting, and greater for an inner span.
@@ -191,7 +200,9 @@ The proofs are checked for three kinds of key: an Int, a Text, and a record that
 - That a span is presumed only for its key's first event, and so that a resume which shows a presumed span is never called `:not_paused`.
 - The finer points of a span that's dropped: which of its pauses and resumes were doubled, that it had no silence that was too long before its last event, and that its timeouts count from a presumed start and only from events that were used.
 - The order of spans that start together, and that a pause and a resume at one moment divide a stretch where a repeated start doesn't.
+- The order of the keys among a window's rows.
+- That the spans which start while another is open, as the totals judge that from times, are just those that were nested in it.
 
-Examples cover these. The dividing of stretches is also checked against each span's own events, and the rest against a separate model that ticks through each second. Both checks run on every order of five events and on generated logs, which are also moved to other times and scaled down to a microsecond, or have hundreds of events at one moment. Tuple and record keys are compared with Text ones. Generated logs of a daily job check that each day keeps its own span at depth 0, whichever stops are lost.
+Examples cover these. The dividing of stretches is also checked against each span's own events, and the rest against a separate model that ticks through each second. For pairing, both checks run on every order of five events and on generated logs, which are also moved to other times and scaled down to a microsecond, or have hundreds of events at one moment. Totals are compared with the model's on generated logs and windows, and on every order of five nested events. Tuple and record keys are compared with Text ones. Generated logs of a daily job check that each day keeps its own span at depth 0, whichever stops are lost.
 
 test/importer.sh releases five programs that import the package, two of which are the examples above, and checks what they print. A program that claims nothing about its spans has none of the package's claims to prove. One that does proves them again for its own key, which is tried for nine kinds of key in slow/keys.sh. The gate doesn't run that, so run it after changing a proof.

@@ -2,7 +2,7 @@
 //
 // There may be a million keys, each in few of the windows, so trying every key in every window is
 // too slow. This halves the windows again and again, and drops a key as soon as it has no run in
-// the time that a half reaches over. It takes O(log windows) lookups for each span and each match.
+// the time that a half reaches over. It takes about log(windows) lookups for each span and row.
 
 part proofs/search
 
