@@ -30,7 +30,6 @@ internal fn Coverage.add(edit self, stretches: [Period], from: Moment, to: Momen
   // A span with many pauses is added a little at a time, if many others are nested in it.
   first = stretches.partition_point(stretch => stretch.to <= from)
   for done, stretch in stretches[first..] {
-    invariant every later in stretches[first + done..] { @ends_by(max(from, later.from)) }
     invariant every now: Moment {
       @has(now)
         == ((old self).has(now)
@@ -47,7 +46,6 @@ fn Coverage.push(edit self, from: Moment, to: Moment) {
   proved require from < to and @ends_by(from)
   claim every now: Moment { @has(now) == ((old self).has(now) or from <= now < to) }
 
-  proof ends_with_last_part(self)
   earlier = if @parts.last() is some(last) { last.earlier + (last.to - last.from) } else { 0s }
   @parts.push(Part { from, to, earlier })
 }
@@ -93,8 +91,4 @@ pub spec fn are_ordered(stretches: [Period]) -> Bool {
 pub proof fn counts_each_moment(coverage: Coverage, now: Moment, next: Moment) {
   require next - now == 1us
   claim coverage.total_by(next) == coverage.total_by(now) + Int(coverage.has(now))
-}
-
-proof fn ends_with_last_part(coverage: Coverage) {
-  claim if coverage.parts.last() is some(last) { coverage.has(last.to - 1us) }
 }

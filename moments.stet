@@ -86,7 +86,5 @@ pub proof fn order_finds_innermost<K: Owned>(spans: [Span<K>], sorted: [Span<K>]
     }
   }
 
-  claim every now: Moment { is_state_at(state_by_order(sorted, now), spans, now) } by {
-    unfold state_by_order(sorted, now)
-  }
+  claim every now: Moment { is_state_at(state_by_order(sorted, now), spans, now) }
 }

@@ -189,7 +189,6 @@ pub proof fn one_span_decides(log: [Line], period: Period, policy: Policy, key: 
   claim if any span in own { is_open_at(span, now) } {
     any span in own { is_innermost(span, own, now) }
   } by {
-    key_is_tidy(pair_any_log(log, period, policy).spans, log, period, key)
     deepest_is_innermost(own, now)
   }
 }
@@ -243,7 +242,6 @@ pub fn total_harmlessly(
 
   pairing = pair_any_log(log, period, policy)
   got = spans.total(pairing, period, windows).figures(key, window)
-  prove got.follow(spans_of(pairing.spans, key), window, period)
   proof observed_end_has_stop(pairing.spans, log, period, key, got, window)
   proof observed_time_is_shown(pairing.spans, log, period, key, got, window)
   got

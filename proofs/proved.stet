@@ -63,12 +63,6 @@ proof fn spans_are_nested(pairing: Pairing<Int>, policy: Policy) {
   claim every a in pairing.spans {
     every b in pairing.spans { a.key != b.key or are_apart_or_nested(a, b) }
   }
-
-  prove every j, later in pairing.spans {
-    every i in 0..j { pairing.spans[i].events != later.events }
-  } by {
-    shared_event_is_used_twice(pairing, i, j)
-  }
 }
 
 proof fn key_is_tidy(all: [Span<Int>], log: [Line], period: Period, key: Int) {

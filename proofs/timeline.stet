@@ -38,9 +38,6 @@ proof fn last_open_decides<K: Owned>(open: [Size], spans: [Span<K>], count: Int,
     if from <= now < span.end.at and is_before_rest(spans, count, now) {
       state_by_order(spans, now) == state_given(span, heard, now)
     }
-  } by {
-    prove spans.find_last_where(other => is_open_at(other, now)) == position
-    unfold state_by_order(spans, now)
   }
 }
 
@@ -52,8 +49,6 @@ proof fn none_open_is_idle<K: Owned>(open: [Size], spans: [Span<K>], count: Int,
     if open.is_empty() and from <= now and is_before_rest(spans, count, now) {
       state_by_order(spans, now) == :idle
     }
-  } by {
-    unfold state_by_order(spans, now)
   }
 }
 
@@ -108,6 +103,7 @@ proof fn totals_count_moment(timeline: Timeline, now: Moment, next: Moment) {
   claim growth(timeline.active.inferred, now, next) == Int(state is :active(true))
   claim growth(timeline.paused.inferred, now, next) == Int(state is :paused(true))
 
+  // Each of the four running totals grows by one for a moment that it has.
   counts_each_moment(timeline.active.all, now, next)
   counts_each_moment(timeline.paused.all, now, next)
   counts_each_moment(timeline.active.inferred, now, next)
@@ -165,6 +161,7 @@ pub proof fn wider_window_shows_run(
   require whole.from <= window.from and window.to <= whole.to
   claim if timeline.has_run(window, period) { timeline.has_run(whole, period) }
 
+  // The rest of the wider window is in two parts, and no figure of either is negative.
   spec before = Period { from: whole.from, to: window.from }
   spec after = Period { from: window.to, to: whole.to }
   prove timeline.gives(timeline.figures(before, period), before, period)
