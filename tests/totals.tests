@@ -1,6 +1,6 @@
 // A key's figures in a window. The log covers the seconds from 0 to 100.
 
-import spans { Figures, Policy }
+import spans { Figures, Period, Policy }
 import ./helpers { pair_lines, pair_log, parse, period, usual }
 
 const nest = Policy { ..usual, second_start: :nest }
@@ -125,4 +125,28 @@ test "an end in a period that takes no time counts for the window that begins th
   totals = spans.total(pair_lines(parse("a start 5"), period(5, 5)), period(5, 5), [])
   expect totals.figures("a", period(0, 5)) == Figures { unobserved: 5s }
   expect totals.figures("a", period(5, 9)) == Figures { unobserved: 4s, inferred_ends: 1 }
+}
+
+test "the figures are the same after a program has reordered the spans" {
+  log = "a start 10, a start 10, a pause 20, a stop 40, a start 50, a stop 50, a pause 70"
+  var pairing = pair_log(log, nest)
+  pairing.spans.reverse()
+  expect spans.total(pairing, period(0, 100), []).figures("a", period(0, 100)) == figures(log, nest)
+}
+
+test "a run and a window can last from the first Moment to the last" {
+  longest = Duration.from_seconds(Int.max_value())
+  always = Period { from: Moment.epoch() - longest, to: Moment.epoch() + longest }
+  policy = Policy { ..usual, orphaned_stop: :from_period_start }
+  pairing = pair_lines(parse("a pause 0"), always, policy)
+  half = always.length() / 2
+  expect spans.total(pairing, always, [always]).rows.map(row => row.figures) == [
+    Figures {
+      active: half,
+      inferred_active: half,
+      paused: half,
+      inferred_paused: half,
+      inferred_ends: 1,
+    },
+  ]
 }
