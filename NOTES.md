@@ -1,7 +1,8 @@
 # Notes
 
 ## Open questions
-None.
+- Is cutting an allowance short what you want, where all of it would break rule 5, 6 or 9? The event still gets its span, which begins as early as those rules let it. The other way to keep them is to list the event as an anomaly, which loses the run.
+- Should a stop that was sent twice, or an event that comes after its run timed out, get an allowance? Today it does, like any event that finds no open span. So "start 10, stop 20, stop 21" is two runs, and a run that outlasts `max_length` gets a second span for its stop.
 
 ## Rules that must always hold
 1. No event is lost or counted twice: each is used by exactly one span, or listed once as an anomaly.
@@ -28,7 +29,10 @@ None.
 - A repeated start doesn't resume a paused span.
 - A nested span begins active, even inside a paused one.
 - A span that's presumed from the period's start was paused until its first event if that's a resume, and otherwise active.
-- At most one span of a key is presumed, even with nesting, where a second unmatched stop might belong to an outer span. That stop is an anomaly.
+- At most one span of a key is presumed from the period's start, even with nesting, where a second unmatched stop might belong to an outer span. That stop is an anomaly.
+- With an allowance, every stop, pause or resume in the period that finds no open span gets one, at depth 0. It's taken to have begun the allowance earlier, and was paused until then if the event is a resume, and otherwise active.
+- An allowance is cut short so that its span begins no earlier than the period's start or the end of the key's previous span, and no more than `max_length` or `max_silence` before its first event. The start is `:assumed` even then, and even if no time is left.
+- `max_length` counts from an assumed start. So if it cut the allowance short, a span that a pause or a resume shows times out at that very event.
 - If an open span is dropped by `still_open: :anomaly`, the spans that stopped inside it are kept, with the depths that they had.
 - Under `:repeat` and `:nest`, a start at the very moment that an open span's `max_length` runs out begins a new span at depth 0. The old one times out first, with any nested in it, even if it was presumed or paused, or `max_silence` runs out too. Events at that moment that are listed after the start go to the new span. Under `:restart`, the old span's end is a `:restart`.
 - Any other event at the very moment that a timeout runs out is in time. That includes a start when only `max_silence` runs out, since a heartbeat that comes on the dot must keep its span alive.
