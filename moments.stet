@@ -46,6 +46,7 @@ pub spec fn starts_inside<K: Owned>(inner: Span<K>, outer: Span<K>, now: Moment)
   now < inner.start.at and match outer.end.basis {
     :observed | :restart | :timeout => inner.start.at < outer.end.at
     :period_edge | :last_event => inner.start.at <= outer.end.at
+    :assumed => false
   }
 }
 

@@ -12,6 +12,11 @@ pub type OrphanedStop =
   // If it's the key's first event in the period, its span was already open when the period began.
   // A later one is an anomaly, since by then the key is known to have stopped.
   | from_period_start
+  // Its span is assumed to have begun this long before it, as often as that's needed. That's cut
+  // short at the period's start, at the end of the key's previous span, and to either timeout.
+  | allowance(Allowance)
+
+pub type Allowance = Duration where it > 0s
 
 // What becomes of a span that's still open when the period ends.
 pub type StillOpen =
@@ -39,6 +44,12 @@ pub data Policy {
 pub fn Policy.deadline(self, started: Moment, last_used: Moment, limit: Moment) -> Moment? {
   by_length = runs_out(@max_length, started, limit)
   runs_out(@max_silence, last_used, by_length else limit) else by_length
+}
+
+// The earliest that a span can have begun and not have timed out before its first event, at
+// `first`, if it began no more than `allowance` before that.
+pub fn Policy.reach_back(self, first: Moment, allowance: Allowance) -> Moment {
+  first - min(allowance, min(@max_length else allowance, @max_silence else allowance))
 }
 
 fn runs_out(timeout: Timeout?, from: Moment, limit: Moment) -> Moment? {

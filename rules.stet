@@ -56,6 +56,7 @@ pub spec fn ended_by_policy(end: Boundary, period: Period, policy: Policy) -> Bo
     :timeout => policy.max_length is not none or policy.max_silence is not none
     :period_edge => policy.still_open == :until_period_end and end.at == period.to
     :last_event => policy.still_open == :until_last_event
+    :assumed => false
   }
 }
 
@@ -117,6 +118,7 @@ pub spec fn has_explained_end<K: Owned>(
         and policy.is_running_at(span.start.at, heard, period.to)
         and span.end.at == if span.end.basis == :last_event { heard } else { period.to }
     }
+    :assumed => false
   }
 }
 
@@ -209,7 +211,7 @@ pub spec fn had_ended<K: Owned>(span: Span<K>, event: Event, log: [Event], polic
     :restart => had_started_again(span, event, log)
     :timeout => span.end.at < event.at
       or (gives_way_to_start(span, policy) and had_started_again(span, event, log))
-    :period_edge | :last_event => false
+    :period_edge | :last_event | :assumed => false
   }
 }
 

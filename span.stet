@@ -23,6 +23,7 @@ pub type Basis =
   | timeout      // One of the policy's timeouts ran out.
   | period_edge  // The span was open at the edge of the period that was observed.
   | last_event   // The span never stopped, and this is the last that was seen of its key.
+  | assumed      // The log has no start, so the span was given the policy's allowance.
 
 // The start or the end of a span.
 pub data Boundary { at: Moment, basis: Basis }
@@ -146,14 +147,15 @@ internal fn OpenSpan.started_by(event: Event) -> OpenSpan {
   }
 }
 
-// A span that was already open when the period began, at `from`. It has yet to use `first`, the
-// event that shows it.
-internal fn OpenSpan.presumed(from: Moment, first: Event) -> OpenSpan {
+// A span whose start isn't in the log. It has yet to use `first`, the event that shows it.
+internal fn OpenSpan.presumed(start: Boundary, first: Event) -> OpenSpan {
+  proved require not start.is_observed()
+
   OpenSpan {
-    start: Boundary { at: from, basis: :period_edge },
+    start,
     events: [],
     first_index: first.index,
-    since: from,
+    since: start.at,
     is_paused: first.role == :resume,
   }
 }

@@ -23,6 +23,7 @@ pub type Span<K: Owned> = span.Span<K>
 pub type Policy = policy.Policy
 pub type SecondStart = policy.SecondStart
 pub type OrphanedStop = policy.OrphanedStop
+pub type Allowance = policy.Allowance
 pub type StillOpen = policy.StillOpen
 pub type Timeout = policy.Timeout
 pub type Reason = pairing.Reason

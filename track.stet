@@ -139,17 +139,30 @@ fn Track.stop(edit self, event: Event) {
 }
 
 // Takes out the span that a pause, a resume or a stop is about. That's the innermost open span, or
-// one that the policy presumes to have been open since the period began.
+// one that the policy presumes to have begun without a start.
 fn Track.take_span_for(edit self, event: Event) -> OpenSpan? {
   if @open.pop() is some(span) { return span }
-  if @policy.orphaned_stop == :anomaly or not @done.spans.is_empty() { return none }
-  if @deadline_before(event.at) is not none { return none }
-  OpenSpan.presumed(@period.from, event)
+  OpenSpan.presumed(try @lost_start(event.at), event)
+}
+
+// Where the policy begins a span for an event at `now` that found none open, if it does.
+fn Track.lost_start(self, now: Moment) -> Boundary? {
+  match @policy.orphaned_stop {
+    :anomaly => none
+    :from_period_start => {
+      if not @done.spans.is_empty() or @deadline_before(now) is not none { return none }
+      Boundary { at: @period.from, basis: :period_edge }
+    }
+    :allowance(allowance) => {
+      idle_since = @done.spans.last()?.end.at else @period.from
+      Boundary { at: max(idle_since, @policy.reach_back(now, allowance)), basis: :assumed }
+    }
+  }
 }
 
 // When the open spans time out, or none if that isn't within the period. They all do so together,
 // since the outermost is the first to reach `max_length`. If none is open, this is about the span
-// that might be presumed.
+// that might be presumed from the period's start.
 fn Track.deadline(self) -> Moment? {
   started = @open.first()?.start.at else @period.from
   @policy.deadline(started, @last_used, @period.to)

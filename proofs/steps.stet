@@ -241,7 +241,7 @@ spec fn is_end_of<K: Owned>(span: Span<K>, open: [OpenSpan], end: Boundary) -> B
 spec fn Track.may_end(self, end: Boundary) -> Bool {
   @open.is_empty()
     or (@last_used <= end.at and @policy.allows_silence(@last_used, end.at) and match end.basis {
-      :observed => false
+      :observed | :assumed => false
       :restart => @open.size == 1 and any start in @log {
         start.role == :start and start.at == end.at and @is_before(start)
       }
@@ -262,7 +262,7 @@ spec fn Track.ends_before(self, end: Boundary, next: Event) -> Bool {
         and @policy.second_start != :restart
         and not @open.is_empty()
         and @policy.max_length == end.at - @open[0].start.at)
-    :observed | :period_edge | :last_event => false
+    :observed | :period_edge | :last_event | :assumed => false
   }
 }
 

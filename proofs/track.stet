@@ -127,7 +127,7 @@ spec fn is_over_by<K: Owned>(span: Span<K>, now: Moment, policy: Policy) -> Bool
   match span.end.basis {
     :observed | :restart => span.end.at <= now
     :timeout => span.end.at < now or (span.end.at == now and rules.gives_way_to_start(span, policy))
-    :period_edge | :last_event => false
+    :period_edge | :last_event | :assumed => false
   }
 }
 

@@ -1,7 +1,7 @@
 // Many logs under every policy, compared with the model and checked for harm.
 
 import random
-import spans { Figures, OrphanedStop, Pairing, Period, Policy, Role, SecondStart, Span, StillOpen }
+import spans { Figures, Pairing, Period, Policy, Role, SecondStart, Span, StillOpen }
 import ./helpers { Line, at, pair_lines }
 import ./model { Outcome, Run }
 
@@ -12,10 +12,11 @@ const to = 12
 type Second = Int where 0 <= it <= 13
 type Name = a | b
 type Limit = Int where 1 <= it <= 12
+type Orphans = anomaly | from_period_start
 
 data Choices {
   second_start: SecondStart,
-  orphaned_stop: OrphanedStop,
+  orphaned_stop: Orphans,
   still_open: StillOpen,
   max_length: Limit?,
   max_silence: Limit?,
@@ -62,7 +63,7 @@ test "every order of five events of one key" {
   set_time_limit(120s)
   policy = Policy {
     second_start: each(SecondStart.all),
-    orphaned_stop: each(OrphanedStop.all),
+    orphaned_stop: each(:anomaly, :from_period_start),
     still_open: each(StillOpen.all),
   }
 
@@ -159,7 +160,10 @@ fn log_of(entries: [(Name, Second, Role)]) -> List<Line> {
 fn Choices.policy(self) -> Policy {
   Policy {
     second_start: @second_start,
-    orphaned_stop: @orphaned_stop,
+    orphaned_stop: match @orphaned_stop {
+      :anomaly => :anomaly
+      :from_period_start => :from_period_start
+    },
     still_open: @still_open,
     max_length: @max_length.map(seconds => Duration.from_seconds(seconds)),
     max_silence: @max_silence.map(seconds => Duration.from_seconds(seconds)),
