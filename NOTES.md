@@ -33,6 +33,7 @@
 - With an allowance, every stop, pause or resume in the period that finds no open span gets one, at depth 0. It's taken to have begun the allowance earlier, and was paused until then if the event is a resume, and otherwise active.
 - An allowance is cut short so that its span begins no earlier than the period's start or the end of the key's previous span, and no more than `max_length` or `max_silence` before its first event. The start is `:assumed` even then, and even if no time is left.
 - `max_length` counts from an assumed start. So if it cut the allowance short, a span that a pause or a resume shows times out at that very event.
+- Spans that start together are in the order that their first events were given, except that those whose allowance reaches back to that moment come last. That keeps a key's spans in the order that they ran.
 - If an open span is dropped by `still_open: :anomaly`, the spans that stopped inside it are kept, with the depths that they had.
 - Under `:repeat` and `:nest`, a start at the very moment that an open span's `max_length` runs out begins a new span at depth 0. The old one times out first, with any nested in it, even if it was presumed or paused, or `max_silence` runs out too. Events at that moment that are listed after the start go to the new span. Under `:restart`, the old span's end is a `:restart`.
 - Any other event at the very moment that a timeout runs out is in time. That includes a start when only `max_silence` runs out, since a heartbeat that comes on the dot must keep its span alive.

@@ -39,7 +39,7 @@ pub fn Pairing.sort(edit self) {
   claim every event: Event { @uses(event) == (old self).uses(event) }
   claim @is_sorted()
 
-  @spans.sort_by(span => (span.start.at, span.first_index))
+  @spans.sort_by(span => (span.start.at, span.reaches_back(), span.first_index))
   @anomalies.sort_by_int(anomaly => anomaly.event.index)
 }
 

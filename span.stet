@@ -83,6 +83,12 @@ internal fn Span.first_heard(self) -> Moment { @events.first()?.at else @end.at 
 // Its time after this is inferred, unless a nested span has a later event.
 internal fn Span.last_heard(self) -> Moment { @events.last()?.at else @start.at }
 
+// Whether an allowance put its start before its first event. If so, it follows any others that
+// start then, since one of its own key may have ended there without taking any time.
+internal fn Span.reaches_back(self) -> Bool {
+  @start.basis == :assumed and @start.at < @first_heard()
+}
+
 // Whether a later span of its key that starts at `at` is nested in it. Depths can't tell, since the
 // span that the later one was in may have been dropped. A span that never stopped is still open for
 // a start at its very end, but one that timed out or was restarted there is not.

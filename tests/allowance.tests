@@ -75,12 +75,19 @@ test "in the totals, the allowance is inferred" {
 
 test "an allowance is cut short at the period's start, and is still marked as assumed" {
   expect outline(pair_log("a stop 10, b stop 0, c start -5, c stop 8", allow))
-    == ["a 0(assumed)..10 [0]", "b 0(assumed)..0 [1]", "c 0(assumed)..8 [3]", "2 outside_period"]
+    == ["b 0(assumed)..0 [1]", "a 0(assumed)..10 [0]", "c 0(assumed)..8 [3]", "2 outside_period"]
 }
 
 test "an allowance is cut short at the end of the key's previous span" {
   expect outline(pair_log("a start 10, a stop 20, a stop 25, a stop 25", each(allow, nest)))
     == ["a 10..20 [0, 1]", "a 20(assumed)..25 [2]", "a 25(assumed)..25 [3]"]
+}
+
+test "a span follows the one that cut its allowance short, even if that took no time" {
+  expect outline(pair_log("a stop 25, a start 20, a stop 20", allow))
+    == ["a 20..20 [1, 2]", "a 20(assumed)..25 [0]"]
+  expect outline(pair_log("a stop 2, a stop 0", allow))
+    == ["a 0(assumed)..0 [1]", "a 0(assumed)..2 [0]"]
 }
 
 test "an allowance is cut short where the previous span timed out, and not at its last event" {

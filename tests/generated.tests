@@ -12,7 +12,7 @@ const to = 12
 type Second = Int where 0 <= it <= 13
 type Name = a | b
 type Limit = Int where 1 <= it <= 12
-type Orphans = anomaly | from_period_start
+type Orphans = anomaly | from_period_start | allowance(Limit)
 
 data Choices {
   second_start: SecondStart,
@@ -63,7 +63,7 @@ test "every order of five events of one key" {
   set_time_limit(120s)
   policy = Policy {
     second_start: each(SecondStart.all),
-    orphaned_stop: each(:anomaly, :from_period_start),
+    orphaned_stop: each(:anomaly, :from_period_start, :allowance(2s), :allowance(5s)),
     still_open: each(StillOpen.all),
   }
 
@@ -137,7 +137,7 @@ test "totals of every order of five nested events" {
   set_time_limit(120s)
   policy = Policy {
     second_start: :nest,
-    orphaned_stop: :from_period_start,
+    orphaned_stop: each(:from_period_start, :allowance(3s)),
     still_open: each(StillOpen.all),
     max_length: each(none, 6s),
   }
@@ -163,6 +163,7 @@ fn Choices.policy(self) -> Policy {
     orphaned_stop: match @orphaned_stop {
       :anomaly => :anomaly
       :from_period_start => :from_period_start
+      :allowance(seconds) => :allowance(Duration.from_seconds(seconds))
     },
     still_open: @still_open,
     max_length: @max_length.map(seconds => Duration.from_seconds(seconds)),
@@ -227,13 +228,17 @@ fn check_stretches(span: Span<Text>) {
     == List.filled_by(cuts.size - 1, i => Period { from: cuts[i], to: cuts[i + 1] })
 }
 
-// Pairs a log that's in the model's seconds, after moving it and the timeouts to this scale.
+// Pairs a log that's in the model's seconds, after moving it and the policy to this scale.
 fn Scale.pair(self, log: [Line], policy: Policy) -> Pairing<Text> {
   pair_lines(
     log.map(line => Line { ..line, at: @moment(line.at.seconds()) }),
     @period(from, to),
     Policy {
       ..policy,
+      orphaned_stop: match policy.orphaned_stop {
+        :allowance(seconds) => :allowance(@duration(seconds))
+        else => policy.orphaned_stop
+      },
       max_length: policy.max_length.map(limit => @duration(limit)),
       max_silence: policy.max_silence.map(limit => @duration(limit)),
     },

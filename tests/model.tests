@@ -20,6 +20,7 @@ type Running { run: Run, is_paused: Bool = false }
 
 type Machine {
   name: Text,
+  watched_from: Int,
   heard: Int,
   running: List<Running> = [],
   outcome: Outcome = Outcome {},
@@ -41,7 +42,11 @@ pub fn pair(log: [Line], from: Int, to: Int, policy: Policy) -> Outcome {
     }
   }
 
-  all.runs.sort_by(run => (run.start.0, run.lines[0]))
+  all.runs.sort_by(run => {
+    (began, basis) = run.start
+    (began, basis == :assumed and began < log[run.lines[0]].at.seconds(), run.lines[0])
+  })
+
   all.anomalies.sort_by(anomaly => anomaly.0)
   all
 }
@@ -102,7 +107,7 @@ fn Machine.total(self, log: [Line], from: Int, to: Int, opens: Int, closes: Int)
 }
 
 fn watch(name: Str, log: [Line], from: Int, to: Int, policy: Policy) -> Machine {
-  var machine = Machine { name, heard: from }
+  var machine = Machine { name, watched_from: from, heard: from }
   seen = log.filter(line => line.machine == name and from <= line.at.seconds() <= to)
   if policy.orphaned_stop == :from_period_start
       and seen.min_by(line => line.at) is some(first)
@@ -162,6 +167,10 @@ fn Machine.hear(edit self, index: Int, line: Line, policy: Policy) {
     }
   }
 
+  if @running.is_empty() and policy.orphaned_stop is :allowance(allowance) {
+    @assume_run(line, allowance, policy)
+  }
+
   edit open = @running.last() else return @outcome.anomalies.push((index, :not_started))
   if line.role == :pause {
     if open.is_paused { return @outcome.anomalies.push((index, :already_paused)) }
@@ -177,6 +186,25 @@ fn Machine.hear(edit self, index: Int, line: Line, policy: Policy) {
   @heard = now
   for going in @running { @heard_during[going.run.lines[0]] = now }
   if line.role == :stop { @end_innermost(now, :observed) }
+}
+
+// Turns the clock back a second at a time, until the allowance is spent or a rule is in the way.
+fn Machine.assume_run(edit self, line: Line, allowance: Duration, policy: Policy) {
+  now = line.at.seconds()
+  var began = now, seconds = List<Int>()
+  while began > @watched_from
+      and not [allowance, policy.max_length, policy.max_silence].any(
+        limit => has_lasted(began, now, limit)
+      )
+      and not @outcome.runs.any(run => run.end is some((end, _)) and end >= began) {
+    began -= 1
+    seconds.insert(0, began)
+  }
+
+  var run = Run { machine: @name, start: (began, :assumed) }
+  is_paused = line.role == :resume
+  if is_paused { run.paused_seconds = seconds } else { run.active_seconds = seconds }
+  @running.push(Running { run, is_paused })
 }
 
 fn Machine.end_all(edit self, at: Int, basis: Basis) {
