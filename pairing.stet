@@ -64,7 +64,8 @@ pub spec fn Anomaly.is_justified(self, period: Period, policy: Policy) -> Bool {
   is_inside = period.from <= @event.at <= period.to
   match @reason {
     :outside_period => not is_inside
-    :not_started => is_inside and @event.role != :start
+    :not_started =>
+      is_inside and @event.role != :start and policy.orphaned_stop is not :allowance(_)
     :already_paused => is_inside and @event.role == :pause
     :not_paused => is_inside and @event.role == :resume
     :never_stopped => is_inside and policy.still_open == :anomaly

@@ -15,10 +15,15 @@ pub spec fn overlap_only_by_nesting<K: Owned>(spans: [Span<K>], policy: Policy) 
       if identical(a.key, b.key) and a.events != b.events {
         a.end.at <= b.start.at
           or b.end.at <= a.start.at
-          or (policy.second_start == :nest and (is_nested(a, b) or is_nested(b, a)))
+          or (policy.second_start == :nest and (ran_inside(a, b) or ran_inside(b, a)))
       }
     }
   }
+}
+
+// Nothing is nested in the time before a span's first event.
+pub spec fn ran_inside<K: Owned>(inner: Span<K>, outer: Span<K>) -> Bool {
+  is_nested(inner, outer) and outer.events[0].at <= inner.start.at
 }
 
 pub spec fn is_nested<K: Owned>(inner: Span<K>, outer: Span<K>) -> Bool {
@@ -28,7 +33,7 @@ pub spec fn is_nested<K: Owned>(inner: Span<K>, outer: Span<K>) -> Bool {
 // A span is only what the policy asked for.
 pub spec fn fits_policy<K: Owned>(span: Span<K>, period: Period, policy: Policy) -> Bool {
   policy.allows_length(span.start.at, span.end.at)
-    and (span.depth == 0 or policy.second_start == :nest)
+    and (span.depth == 0 or (policy.second_start == :nest and span.start.is_observed()))
     and began_by_policy(span.start, span.events, period, policy)
     and ended_by_policy(span.end, period, policy)
     and every event in span.events {
@@ -36,16 +41,25 @@ pub spec fn fits_policy<K: Owned>(span: Span<K>, period: Period, policy: Policy)
     }
 }
 
-// A start is only ever inferred at the period's start, and a span only uses a second one as a
-// repeat.
+// A start is only ever inferred at the period's start or within the allowance, and a span only uses
+// a second one as a repeat.
 pub spec fn began_by_policy(
   start: Boundary,
   events: [Event],
   period: Period,
   policy: Policy,
 ) -> Bool {
-  presumed = Boundary { at: period.from, basis: :period_edge }
-  (start.basis == :observed or (start == presumed and policy.orphaned_stop == :from_period_start))
+  is_allowed = match start.basis {
+    :observed => true
+    :period_edge => policy.orphaned_stop == :from_period_start and start.at == period.from
+    :assumed => policy.orphaned_stop is :allowance(allowance)
+      and events.first() is some(first)
+      and first.at - start.at <= allowance
+      and policy.allows_silence(start.at, first.at)
+    :restart | :timeout | :last_event => false
+  }
+
+  is_allowed
     and every i in 1..events.size { events[i].role != :start or policy.second_start == :repeat }
 }
 
@@ -200,8 +214,11 @@ pub spec fn was_open_for<K: Owned>(
   had_begun(span.start, span.events, event) and not had_ended(span, event, log, policy)
 }
 
+// An event at the very moment of an assumed start may belong to the span before.
 pub spec fn had_begun(start: Boundary, events: [Event], event: Event) -> Bool {
-  not start.is_observed() or (events.first() is some(first) and first.precedes(event))
+  start.basis == :period_edge
+    or start.at < event.at
+    or (events.first() is some(first) and first.precedes(event))
 }
 
 // A timeout still takes an event at its very moment, unless it has given way to a start by then.

@@ -25,6 +25,7 @@ type Track<K: Key + Copy + Owned> {
   }
   claim @open.is_empty() or @policy.allows_length(@open[0].start.at, @last_used)
   claim @open.size <= 1 or @policy.second_start == :nest
+  claim every depth in 1..@open.size { @open[depth].start.is_observed() }
   claim every span in @open {
     @open[0].start.at <= span.start.at
       and rules.began_by_policy(span.start, span.events, @period, @policy)
@@ -62,7 +63,7 @@ pub fn pair_key<K: Key + Copy + Owned>(
     invariant every other: Event { track.uses(other) == in_order[..at].count_of(other) }
 
     // The sort is what keeps time from going backward for `add`.
-    invariant every later in in_order[at..] { track.last_used <= max(later.at, period.from) }
+    invariant every later in in_order[at..] { track.is_up_to(max(later.at, period.from)) }
     invariant if are_as_given(events) {
       track.is_sound() and every later in in_order[at..] { track.is_before(later) }
     }
@@ -75,8 +76,8 @@ pub fn pair_key<K: Key + Copy + Owned>(
 }
 
 fn Track.add(edit self, event: Event) {
-  proved require @last_used <= max(event.at, @period.from)
-  claim @last_used <= max(event.at, @period.from)
+  proved require @is_up_to(max(event.at, @period.from))
+  claim @is_up_to(max(event.at, @period.from))
   claim @has_gained(old self, event)
   claim @stays_sound(old self, event)
 
@@ -91,6 +92,7 @@ fn Track.add(edit self, event: Event) {
 
 fn Track.start(edit self, event: Event) {
   proved require event.role == :start and @is_in_time(event.at)
+  claim @is_up_to(event.at)
   claim @has_gained(old self, event)
   claim @stays_sound(old self, event)
 
@@ -112,6 +114,7 @@ fn Track.start(edit self, event: Event) {
 
 fn Track.pause_or_resume(edit self, event: Event) {
   proved require event.role is :pause | :resume and @is_in_time(event.at)
+  claim @is_up_to(event.at)
   claim @has_gained(old self, event)
   claim @stays_sound(old self, event)
 
@@ -130,6 +133,7 @@ fn Track.pause_or_resume(edit self, event: Event) {
 
 fn Track.stop(edit self, event: Event) {
   proved require event.role == :stop and @is_in_time(event.at)
+  claim @is_up_to(event.at)
   claim @has_gained(old self, event)
   claim @stays_sound(old self, event)
 
@@ -154,11 +158,13 @@ fn Track.lost_start(self, now: Moment) -> Boundary? {
       Boundary { at: @period.from, basis: :period_edge }
     }
     :allowance(allowance) => {
-      idle_since = @done.spans.last()?.end.at else @period.from
-      Boundary { at: max(idle_since, @policy.reach_back(now, allowance)), basis: :assumed }
+      Boundary { at: max(@last_end(), @policy.reach_back(now, allowance)), basis: :assumed }
     }
   }
 }
+
+// When the key's latest finished span ended, or the period's start if there's none yet.
+fn Track.last_end(self) -> Moment { @done.spans.last()?.end.at else @period.from }
 
 // When the open spans time out, or none if that isn't within the period. They all do so together,
 // since the outermost is the first to reach `max_length`. If none is open, this is about the span
@@ -197,6 +203,7 @@ fn Track.end_open(edit self, end: Boundary) {
   proved require rules.ended_by_policy(end, @period, @policy)
   proved require @open.is_empty() or @policy.allows_length(@open[0].start.at, end.at)
   claim @open.is_empty() and @has_same_events(old self)
+  claim @last_end() == if old @open.is_empty() { (old self).last_end() } else { end.at }
   claim if (old self).is_sound() and (old self).may_end(end) { @is_sound() }
   claim every next: Event {
     if (old self).is_before(next) and (old self).ends_before(end, next) { @is_before(next) }
@@ -255,9 +262,13 @@ pub spec fn follows_rules<K: Owned>(
     and every span in pairing.spans { rules.is_well_timed(span, pairing.spans, period, policy) }
 }
 
+// No span has used an event or ended later than `now`.
+spec fn Track.is_up_to(self, now: Moment) -> Bool { @last_used <= now and @last_end() <= now }
+
 // An event at `now` is in the period, follows those before it, and finds no open span overdue.
 spec fn Track.is_in_time(self, now: Moment) -> Bool {
-  @last_used <= now <= @period.to
+  @is_up_to(now)
+    and now <= @period.to
     and (@open.is_empty() or @policy.allows_length(@open[0].start.at, now))
     and (@open.is_empty() or @policy.allows_silence(@last_used, now))
 }

@@ -5,7 +5,7 @@ part of proved
 pub spec fn are_tidy(all: [Span<Int>], log: [Line], period: Period) -> Bool {
   (every span in all {
     span.is_within(period)
-      and (span.start.is_observed() or span.start.at == period.from)
+      and (span.start.is_observed() or span.depth == 0)
       and every event in span.events {
         log.has(Line { key: span.key, at: event.at, role: event.role })
       }
@@ -13,16 +13,19 @@ pub spec fn are_tidy(all: [Span<Int>], log: [Line], period: Period) -> Bool {
     and every a in all {
       every b in all { a.key != b.key or are_apart_or_nested(a, b) }
     }
-    and every outer in all {
-      every inner in all { is_deeper_if_later(outer, inner) }
-    }
+    and are_deeper_if_later(all)
+}
+
+spec fn are_deeper_if_later(all: [Span<Int>]) -> Bool {
+  every outer in all {
+    every inner in all { is_deeper_if_later(outer, inner) }
+  }
 }
 
 // A span that never stopped is around any of its key that starts later.
 spec fn is_deeper_if_later(outer: Span<Int>, inner: Span<Int>) -> Bool {
   if outer.key == inner.key
       and outer.end.basis is :period_edge | :last_event
-      and inner.start.is_observed()
       and outer.start.at < inner.start.at {
     outer.depth < inner.depth
   } else {
@@ -38,6 +41,7 @@ proof fn later_spans_are_deeper(
   policy: Policy,
 ) {
   require rules.agrees_with_log(pairing, key, its_log, period, policy)
+  require every span in pairing.spans { pairing.uses(span.events[0]) == 1 }
   claim every outer in pairing.spans {
     every inner in pairing.spans { inner.key != key or is_deeper_if_later(outer, inner) }
   }
@@ -69,9 +73,9 @@ proof fn key_is_tidy(all: [Span<Int>], log: [Line], period: Period, key: Int) {
   require are_tidy(all, log, period)
 
   spec own = spans_of(all, key)
-  claim are_well_nested(own)
+  claim are_well_nested(own) and are_deeper_if_later(own)
   claim every span in own {
-    span.is_within(period) and (span.start.is_observed() or span.start.at == period.from)
+    span.key == key and span.is_within(period) and (span.start.is_observed() or span.depth == 0)
   }
 }
 
@@ -97,14 +101,15 @@ proof fn deepest_exists(own: [Span<Int>], now: Moment) {
 
 proof fn observed_time_is_between_events(
   own: [Span<Int>],
+  key: Int,
   got: Figures,
   window: Period,
   period: Period,
 ) {
-  require window.length() == 1us and are_well_nested(own)
+  require window.length() == 1us and are_well_nested(own) and are_deeper_if_later(own)
   require got.fills(window) and got.follow(own, window, period)
   require every span in own {
-    span.is_within(period) and (span.start.is_observed() or span.start.at == period.from)
+    span.key == key and span.is_within(period) and (span.start.is_observed() or span.depth == 0)
   }
 
   spec now = window.from
@@ -153,7 +158,7 @@ proof fn observed_time_is_shown(
 
   if has_observed_time(got) {
     key_is_tidy(all, log, period, key)
-    observed_time_is_between_events(spans_of(all, key), got, window, period)
+    observed_time_is_between_events(spans_of(all, key), key, got, window, period)
     prove any span in all { span.key == key and is_shown_by(span, all, window.from) }
     shown_moment_is_between_events(all, log, period, key, window.from)
   }

@@ -17,7 +17,8 @@ pub spec fn adds_only_later<K: Owned>(
         or not identical(other.key, span.key)
         or span.end.basis is :observed | :restart
         or (span.end.basis == :timeout
-          and (span.end.at < other.start.at or has_run_too_long(span, before, policy)))
+          and (has_run_too_long(span, before, policy)
+            or every event in other.events { span.end.at < event.at }))
     }
 }
 

@@ -26,6 +26,15 @@ spec fn Track.may_presume(self, first: Event) -> Bool {
     and @policy.allows_silence(@last_used, first.at)
 }
 
+// A span that has no start of its own may begin here.
+spec fn Track.may_infer(self, start: Boundary, first: Event) -> Bool {
+  if start.basis == :assumed {
+    @open.is_empty() and @last_end() <= start.at
+  } else {
+    @may_presume(first)
+  }
+}
+
 proof fn rejecting_keeps_sound<K: Key + Copy + Owned>(
   before: Track<K>,
   after: Track<K>,
@@ -42,6 +51,7 @@ proof fn rejecting_keeps_sound<K: Key + Copy + Owned>(
     unfold before.is_sound()
     prove after.has_sound_result()
     prove after.is_well_nested()
+    prove after.knows_last_end()
     prove after.knows_last_used()
     prove after.has_not_been_silent()
     prove after.has_placed_events()
@@ -58,7 +68,7 @@ spec fn Track.has_opened(self, before: Track<K>, taken: Event) -> Bool {
     and @open.last() is some(innermost)
     and identical(@open, before.open + [innermost])
     and innermost.events == [taken]
-    and (innermost.start.is_observed() or before.may_presume(taken))
+    and (innermost.start.is_observed() or before.may_infer(innermost.start, taken))
 }
 
 proof fn opening_keeps_sound<K: Key + Copy + Owned>(
@@ -77,6 +87,7 @@ proof fn opening_keeps_sound<K: Key + Copy + Owned>(
     unfold before.is_sound()
     prove after.has_sound_result()
     prove after.is_well_nested()
+    prove after.knows_last_end()
     prove after.knows_last_used()
     prove after.has_not_been_silent()
     prove after.has_placed_events()
@@ -112,6 +123,7 @@ proof fn extending_keeps_sound<K: Key + Copy + Owned>(
   if before.is_sound() and before.is_before(taken) and before.log.has(taken) {
     unfold before.is_sound()
     prove after.is_well_nested()
+    prove after.knows_last_end()
     prove after.knows_last_used()
     prove after.has_not_been_silent()
     prove after.has_placed_events()
@@ -138,7 +150,7 @@ proof fn later_spans_keep_timing<K: Owned>(
 
   require every other in after {
     (any was in before { identical(was, other) }) or every was in before {
-      was.end.is_observed() or is_over_by(was, other.start.at, policy)
+      was.end.is_observed() or every event in other.events { is_over_by(was, event.at, policy) }
     }
   }
 
@@ -161,7 +173,7 @@ spec fn Track.has_stopped(self, before: Track<K>, taken: Event) -> Bool {
         and span.start == was.start
         and span.events == was.events + [taken]
     } else {
-      before.may_presume(taken) and @open.is_empty() and span.events == [taken]
+      before.may_infer(span.start, taken) and @open.is_empty() and span.events == [taken]
     }
 }
 
@@ -204,6 +216,7 @@ proof fn stopping_keeps_sound<K: Key + Copy + Owned>(
 
     prove after.has_sound_result()
     prove after.is_well_nested()
+    prove after.knows_last_end()
     prove after.knows_last_used()
     prove after.has_not_been_silent()
     prove after.has_placed_events()
@@ -219,6 +232,11 @@ spec fn Track.has_ended_spans(self, before: Track<K>, end: Boundary) -> Bool {
     and @open.size <= before.open.size
     and identical(@open, before.open[..@open.size])
     and @done.anomalies == before.done.anomalies
+    and (if @open.size == before.open.size {
+      identical(@done.spans, before.done.spans)
+    } else {
+      @done.spans.last()?.end == end
+    })
     and (every span in before.done.spans {
       any kept in @done.spans { identical(kept, span) }
     })
@@ -311,6 +329,7 @@ proof fn ending_keeps_sound<K: Key + Copy + Owned>(
     }
 
     prove after.has_sound_result()
+    prove after.knows_last_end()
   }
 }
 

@@ -5,6 +5,7 @@ spec fn Track.is_sound(self) -> Bool {
   opaque
   @has_sound_result()
     and @is_well_nested()
+    and @knows_last_end()
     and @knows_last_used()
     and @has_not_been_silent()
     and @has_placed_events()
@@ -22,15 +23,26 @@ spec fn Track.is_well_nested(self) -> Bool {
   every depth, open in @open {
     are_in_sequence(open.events)
       and (every event in open.events { @log.has(event) })
-      and (every outer in 0..depth { @open[outer].start.at <= open.start.at })
+      and (every outer in 0..depth { @open[outer].events[0].at <= open.start.at })
       and every span in @done.spans {
-        is_over_by(span, open.start.at, @policy)
+        (span.end.at <= open.start.at and is_over_by(span, open.events[0].at, @policy))
           or (@policy.second_start == :nest
             and span.end.is_observed()
             and span.depth > depth
-            and open.start.at <= span.start.at
+            and open.events[0].at <= span.start.at
             and span.end.at <= @last_used)
       }
+  }
+}
+
+// An allowance that stops at `last_end` reaches no finished span, and no event that one had no use
+// for.
+spec fn Track.knows_last_end(self) -> Bool {
+  (every span in @done.spans { span.end.at <= @last_end() }) and every odd in @done.anomalies {
+    not rules.is_doubled(odd)
+      or @had_begun_at(0, odd.event)
+      or odd.event.at <= @last_end()
+      or @done.spans.last()?.end.basis == :last_event
   }
 }
 
