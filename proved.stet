@@ -99,6 +99,12 @@ pub fn pair_harmlessly(log: [(Job, Moment, Role)], period: Period, policy: Polic
     }
   }
 
+  // With an allowance, no stop in the period is thrown away at all.
+  claim every odd in result.anomalies {
+    (_, at, role) = log[odd.event.index]
+    not (policy.orphaned_stop is :allowance(_) and role == :stop and period.from <= at <= period.to)
+  }
+
   // Unless spans nest, a run isn't thrown away as unfinished if its key has a later span.
   claim every odd in result.anomalies {
     (job, at, _) = log[odd.event.index]

@@ -81,7 +81,8 @@ pub spec fn is_restarted_by<K: Owned>(span: Span<K>, start: Event) -> Bool {
     and every event in span.events { event.precedes(start) }
 }
 
-// A span ends when a timeout runs out, and isn't ended by inference any sooner.
+// A span ends when a timeout runs out, and isn't ended by inference any sooner. It gets as much of
+// an allowance as it can.
 pub spec fn is_well_timed<K: Owned>(
   span: Span<K>,
   spans: [Span<K>],
@@ -89,7 +90,32 @@ pub spec fn is_well_timed<K: Owned>(
   policy: Policy,
 ) -> Bool {
   opaque
-  keeps_to_max_silence(span, spans, policy) and has_explained_end(span, spans, period, policy)
+  keeps_to_max_silence(span, spans, policy)
+    and has_explained_end(span, spans, period, policy)
+    and has_explained_start(span.start, span.events[0], span.key, spans, period, policy)
+}
+
+// An assumed start is the whole allowance before the span's first event, unless it's at the
+// period's start, a timeout before that event, or the end of an earlier span of its key.
+pub spec fn has_explained_start<K: Owned>(
+  start: Boundary,
+  first: Event,
+  key: K,
+  spans: [Span<K>],
+  period: Period,
+  policy: Policy,
+) -> Bool {
+  given = first.at - start.at
+  start.basis != :assumed
+    or (policy.orphaned_stop is :allowance(allowance) and given == allowance)
+    or start.at == period.from
+    or policy.max_length == given
+    or policy.max_silence == given
+    or any earlier in spans {
+      identical(earlier.key, key)
+        and earlier.end.at == start.at
+        and earlier.events[0].precedes(first)
+    }
 }
 
 // No moment of a span is more than `max_silence` after its start or an event that a span of its key

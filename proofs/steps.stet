@@ -29,7 +29,7 @@ spec fn Track.may_presume(self, first: Event) -> Bool {
 // A span that has no start of its own may begin here.
 spec fn Track.may_infer(self, start: Boundary, first: Event) -> Bool {
   if start.basis == :assumed {
-    @open.is_empty() and @last_end() <= start.at
+    @open.is_empty() and @lost_start(first.at) == start
   } else {
     @may_presume(first)
   }
@@ -52,6 +52,7 @@ proof fn rejecting_keeps_sound<K: Key + Copy + Owned>(
     prove after.has_sound_result()
     prove after.is_well_nested()
     prove after.knows_last_end()
+    prove after.has_explained_starts()
     prove after.knows_last_used()
     prove after.has_not_been_silent()
     prove after.has_placed_events()
@@ -88,6 +89,7 @@ proof fn opening_keeps_sound<K: Key + Copy + Owned>(
     prove after.has_sound_result()
     prove after.is_well_nested()
     prove after.knows_last_end()
+    prove after.has_explained_starts()
     prove after.knows_last_used()
     prove after.has_not_been_silent()
     prove after.has_placed_events()
@@ -124,6 +126,7 @@ proof fn extending_keeps_sound<K: Key + Copy + Owned>(
     unfold before.is_sound()
     prove after.is_well_nested()
     prove after.knows_last_end()
+    prove after.has_explained_starts()
     prove after.knows_last_used()
     prove after.has_not_been_silent()
     prove after.has_placed_events()
@@ -217,6 +220,7 @@ proof fn stopping_keeps_sound<K: Key + Copy + Owned>(
     prove after.has_sound_result()
     prove after.is_well_nested()
     prove after.knows_last_end()
+    prove after.has_explained_starts()
     prove after.knows_last_used()
     prove after.has_not_been_silent()
     prove after.has_placed_events()
@@ -313,6 +317,19 @@ proof fn ending_keeps_sound<K: Key + Copy + Owned>(
     prove every span in after.done.spans {
       if is_end_of(span, before.open, end) {
         rules.has_explained_end(span, after.done.spans, after.period, after.policy)
+      }
+    }
+
+    prove every span in after.done.spans {
+      if is_end_of(span, before.open, end) {
+        rules.has_explained_start(
+          span.start,
+          span.events[0],
+          span.key,
+          after.done.spans,
+          after.period,
+          after.policy,
+        )
       }
     }
 

@@ -6,6 +6,7 @@ spec fn Track.is_sound(self) -> Bool {
   @has_sound_result()
     and @is_well_nested()
     and @knows_last_end()
+    and @has_explained_starts()
     and @knows_last_used()
     and @has_not_been_silent()
     and @has_placed_events()
@@ -43,6 +44,12 @@ spec fn Track.knows_last_end(self) -> Bool {
       or @had_begun_at(0, odd.event)
       or odd.event.at <= @last_end()
       or @done.spans.last()?.end.basis == :last_event
+  }
+}
+
+spec fn Track.has_explained_starts(self) -> Bool {
+  every open in @open {
+    rules.has_explained_start(open.start, open.events[0], @key, @done.spans, @period, @policy)
   }
 }
 
