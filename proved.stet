@@ -239,6 +239,15 @@ pub fn total_harmlessly(
     }
   }
 
+  // Even if spans nest, all the time that an allowance adds is counted, and as inferred.
+  claim every span in all {
+    if span.key == key
+        and span.start.basis == :assumed
+        and span.start.at <= now < span.events[0].at {
+      result.inferred_active + result.inferred_paused == 1us and not has_observed_time(result)
+    }
+  }
+
   // An end is only observed where the log has a stop.
   claim if result.observed_ends > 0 {
     any line in log {
@@ -250,6 +259,7 @@ pub fn total_harmlessly(
   got = spans.total(pairing, period, windows).figures(key, window)
   proof observed_end_has_stop(pairing.spans, log, period, key, got, window)
   proof observed_time_is_shown(pairing.spans, log, period, key, got, window)
+  proof lost_start_is_inferred(pairing.spans, log, period, key, got, window)
   got
 }
 

@@ -51,8 +51,8 @@ spec fn are_apart_or_nested(a: Span<Int>, b: Span<Int>) -> Bool {
   identical(a, b)
     or a.end.at <= b.start.at
     or b.end.at <= a.start.at
-    or rules.is_nested(a, b)
-    or rules.is_nested(b, a)
+    or rules.ran_inside(a, b)
+    or rules.ran_inside(b, a)
 }
 
 spec fn are_well_nested(own: [Span<Int>]) -> Bool {
@@ -191,6 +191,30 @@ proof fn shown_moment_is_between_events(
   require are_tidy(all, log, period)
   require any span in all { span.key == key and is_shown_by(span, all, now) }
   claim is_between_events(all, log, key, now)
+}
+
+// No other span of its key is open before a span's first event, so that span decides.
+proof fn lost_start_is_inferred(
+  all: [Span<Int>],
+  log: [Line],
+  period: Period,
+  key: Int,
+  got: Figures,
+  window: Period,
+) {
+  require window.length() == 1us and are_tidy(all, log, period)
+  require got.follow(spans_of(all, key), window, period)
+
+  spec now = window.from
+  claim every span in all {
+    if span.key == key and span.start.at <= now < span.events[0].at {
+      got.inferred_active + got.inferred_paused == 1us and not has_observed_time(got)
+    }
+  } by {
+    key_is_tidy(all, log, period, key)
+    prove any own in spans_of(all, key) { identical(own, span) }
+    prove is_innermost(span, spans_of(all, key), now)
+  }
 }
 
 proof fn observed_end_has_stop(
