@@ -86,6 +86,10 @@ fn main() {
   }
 
   Console.print("{spans.total(by_tuple, period, []).figures(("a", 2), period).inferred_active}")
+
+  allow = Policy { ..policy, orphaned_stop: :allowance(100ms) }
+  allowed = spans.pair(log, line => line.job, line => line.at, line => line.role, period, allow)
+  for span in allowed.spans { Console.print("{span.start.basis.name}: {span.length()}") }
 }
 END
 
@@ -97,6 +101,8 @@ cat > ../expected <<'END'
 2: 500ms + 0s
 1: 750ms + 2s
 500ms
+observed: 2.75s
+assumed: 100ms
 END
 
 release_and_run

@@ -1,6 +1,6 @@
 // Pairs a million shuffled events in each of the shapes that could make pairing slow.
 import random
-import spans { Period, Policy, Role, Timeout }
+import spans { OrphanedStop, Period, Policy, Role, Timeout }
 
 const size = 1_000_000
 const cycle: [Role; 4] = [:start, :pause, :resume, :stop]
@@ -14,6 +14,7 @@ fn check(
   active_seconds: Int,
   line_at: fn(Int) -> Line,
   max_length: Timeout? = none,
+  orphaned_stop: OrphanedStop = :anomaly,
 ) {
   var lines = List.filled_by(size, line_at), rng = random.new(1)
   rng.shuffle(edit lines)
@@ -27,7 +28,7 @@ fn check(
     period: Period { from: Moment.epoch(), to: Moment.from_seconds(size) },
     policy: Policy {
       second_start: :nest,
-      orphaned_stop: :anomaly,
+      orphaned_stop,
       still_open: :until_period_end,
       max_length,
     },
@@ -61,6 +62,15 @@ fn main() {
     size,
     i => Line { machine: 0, second: i, role: :start },
     1s,
+  )
+
+  // Each allowance is cut short by the span before it, and the first by the period's start.
+  check(
+    "every start lost",
+    size,
+    size - 1,
+    i => Line { machine: 0, second: i, role: :stop },
+    orphaned_stop: :allowance(15s),
   )
 
   check("one long span", 1, size / 2, i => {

@@ -1,6 +1,6 @@
 // Totals a million events over a year of eight-hour shifts, in each of the shapes that could make
 // that slow.
-import spans { Figures, Period, Policy, Role }
+import spans { Figures, OrphanedStop, Period, Policy, Role }
 
 const size = 1_000_000
 const shift_count = 365 * 3
@@ -12,7 +12,14 @@ data Wrong { shape: Text }
 
 // The lines are `gap` apart. Their totals are checked over the shifts, and again over a last window
 // that has the whole year, which a search can never skip.
-fn check(shape: Str, active: Duration, inferred: Duration, ends: Int, line_at: fn(Int) -> Line) {
+fn check(
+  shape: Str,
+  active: Duration,
+  inferred: Duration,
+  ends: Int,
+  line_at: fn(Int) -> Line,
+  orphaned_stop: OrphanedStop = :anomaly,
+) {
   opening = Moment.epoch()
   year = Period { from: opening, to: opening + 8h * shift_count }
   pairing = spans.pair(
@@ -21,7 +28,7 @@ fn check(shape: Str, active: Duration, inferred: Duration, ends: Int, line_at: f
     time: entry => entry.1,
     role: entry => entry.0.role,
     period: year,
-    policy: Policy { second_start: :nest, orphaned_stop: :anomaly, still_open: :until_period_end },
+    policy: Policy { second_start: :nest, orphaned_stop, still_open: :until_period_end },
   )
 
   shifts = List.filled_by(shift_count, i => {
@@ -61,6 +68,17 @@ fn main() {
     machine: 0,
     role: if i < size / 2 { :start } else { :stop },
   })
+
+  // The first stop is at the period's start, and so gets none of its allowance.
+  assumed = 10s * (size - 1)
+  check(
+    "every start lost",
+    assumed,
+    assumed,
+    size,
+    i => Line { machine: i % 100, role: :stop },
+    :allowance(10s),
+  )
 
   // After its start, the outer span repeats a start and a stop inside it, a pause and a resume.
   inside: [Role; 4] = [:resume, :start, :stop, :pause]
