@@ -61,6 +61,7 @@ demo/main.stet is a longer example, which reads a log from text.
 | | `:repeat` | The open span uses the start, and is otherwise unchanged. |
 | `orphaned_stop` | `:anomaly` | A stop, pause or resume with no open span is an anomaly. |
 | | `:from_period_start` | If it's the key's first event in the period, its span has been open since the period began. Otherwise it's an anomaly. |
+| | `:allowance(15m)` | It gets a span that's assumed to have begun that long before it, as often as that's needed. The length is any Duration above 0. |
 | `still_open` | `:until_period_end` | A span that's open at the period's end ends there. |
 | | `:until_last_event` | It ends at the last event that a span of its key used. |
 | | `:anomaly` | There's no span, and its events are anomalies. |
@@ -71,6 +72,11 @@ Both timeouts run during pauses, so `max_silence` must be at least as long as th
 
 An event at the very moment of a timeout is in time, with one exception. Under `:repeat` and `:nest`, a start that comes just as `max_length` runs out begins a new span, and the old one times out first. A start even slightly earlier still repeats or nests, since the log can't say what it meant, and its run is then cut off with the old span. So if every start in your log is a fresh run, choose `:restart`.
 
+An allowance is a marked guess for a run whose start was lost, so give about the length of a usual run. Its span is at depth 0, and its start has the basis `:assumed`. Until its first event it was active, or paused if that's a resume, and the totals count that time as inferred. From there on it's like any other span.
+- **It may be cut short,** even to nothing. The span never begins before the period does, or before the key's previous span ended, or more than `max_length` or `max_silence` before its first event. Its start is still `:assumed`. With an allowance of 15, "start 10, stop 20, stop 25" gives 10 to 20 and 20 to 25.
+- **It can't tell why no span was open.** A stop that was sent twice, or one that comes after its run timed out, gets a span too, and so counts as another run.
+- **`max_length` counts from the assumed start,** so keep it well above the allowance. Otherwise a span that a pause or a resume shows has little or no time left.
+
 NOTES.md has the finer rules.
 
 ## What you get
@@ -79,7 +85,7 @@ NOTES.md has the finer rules.
 | | |
 |-|-|
 | `key`, `depth` | Its key, and how many spans were open around it. |
-| `start`, `end` | Each has a time `at`, a `basis` and `is_observed()`. The basis is `:observed`, or how it was inferred: `:restart`, `:timeout`, `:period_edge` or `:last_event`. |
+| `start`, `end` | Each has a time `at`, a `basis` and `is_observed()`. The basis is `:observed`, or how it was inferred: `:restart`, `:timeout`, `:period_edge`, `:last_event` or `:assumed`. |
 | `active`, `paused` | Its stretches, in order, as Periods. |
 | `length()`, `active_time()`, `paused_time()` | Durations. An outer span's include the time of those nested in it. |
 | `events` | The events that it used. Each has `at`, `role`, and the `index` of your event. |
@@ -149,7 +155,7 @@ Two things can make a machine look idle when it wasn't:
 - **Anomalies add nothing.** So a run that `still_open: :anomaly` dropped shows as idle, though spans that stopped inside it still count.
 - **A pairing doesn't record its period.** If you give `total` a longer one than you gave `pair`, the extra time shows as idle, and not as unobserved.
 
-A million events over a year of eight-hour shifts took 0.1 to 0.7 seconds to total in test/large_totals.stet, with a key for every run or with very deep nesting. The time also grows with the number of rows, and a run that never stops has one in every later window, unless a timeout ends it.
+A million events over a year of eight-hour shifts took from 0.1 to about 1 second to total in test/large_totals.stet, with a key for every run, very deep nesting or every start lost. The time also grows with the number of rows, and a run that never stops has one in every later window, unless a timeout ends it.
 
 ## What's proved
 For every log, period and policy:
@@ -167,16 +173,18 @@ For every log, period and policy:
 
 **Starts and ends**
 - An end is marked as observed exactly when the span's last event is a stop, and it then has that stop's time. The same goes for a start and the first event. So an end that was inferred from a timeout or the period's edge is never presented as observed.
-- A span lies within the period. A start is only inferred under `:from_period_start`, and is then the period's start.
-- A key's spans overlap only under `:nest`, and then the deeper one lies within the other. A span uses a start after its first event only under `:repeat`.
+- A span lies within the period. A start is only inferred at depth 0. It's either the period's start, under `:from_period_start`, or `:assumed`, under an allowance.
+- An assumed start is no more than the allowance or either timeout before the span's first event. It's the whole allowance before it, unless it's exactly a timeout before it, at the period's start, or at the end of an earlier span of its key.
+- A key's spans overlap only under `:nest`, and then the deeper one lies within the other, and starts no earlier than the other's first event. A span uses a start after its first event only under `:repeat`.
 - No span is longer than `max_length`. No moment of one is more than `max_silence` after both its start and the last event that a span of its key used.
 - A `:timeout` end is exactly where one of those runs out, counting `max_length` from the start of the span or of one around it. A nested span only times out together with the outermost.
 - A span never takes in a start, as a repeat or as a nested span, at the moment when its `max_length` runs out, and no start is used by a span that times out at that very moment.
-- Where these rules speak of an open span, one that times out is still open for the events at that moment. If its `max_length` or an outer span's ran out, under `:repeat` or `:nest`, that's only until a start comes.
+- Where these rules speak of an open span, one that times out is still open for the events at that moment. If its `max_length` or an outer span's ran out, under `:repeat` or `:nest`, that's only until a start comes. One with an assumed start isn't yet open for the events at that very moment that come before its own first.
 - A `:restart` end is at a later start of its key, a `:period_edge` end at the period's end, and a `:last_event` end at the last event that a span of its key used. Each is given only under the policy that asks for it, and the last two only if no timeout had run out by the period's end.
 
 **Anomalies**
 - The reason is `:outside_period` exactly when the event is outside. A start within the period is always used by a span, unless the policy drops open spans.
+- With an allowance, no event is `:not_started`, and every stop within the period is used by a span.
 - An event is `:not_started` or `:never_stopped` only if none of its key's spans was open when it came. No event is `:not_started` after a `:never_stopped` one of its key, or when the policy should have presumed a span for it, and a stop is never `:never_stopped`.
 - A `:never_stopped` event is less than `max_length` before the period's end, and its key has some event less than `max_silence` before that end. Unless spans nest, no span of its key uses a later event, and under `:restart` no later start is dropped too.
 - If a span was open for an event that's `:already_paused` or `:not_paused`, the last pause or resume that the innermost such span had used was of the same kind, or the event is a resume and the span had used neither.
@@ -187,6 +195,7 @@ For every log, period and policy:
 - The unobserved time is exactly the part of the window that's outside the period. A moment in the period is idle exactly if no span of the key is open, and otherwise is active or paused as the innermost open span is.
 - That moment is inferred exactly if it's before the first event of a span whose start was inferred, or if the span's end was inferred and it has no later event and no span of its key starts later while it's open.
 - So a guess is never reported as observed. Active or paused time is only observed between two of the key's events. In any span, a moment is only observed if a span of its key used a later event by that span's end, and unless spans nest, only between two of the span's own. A window only has an observed end if the log has a stop of the key in it or on its border.
+- All the time from an assumed start to its span's first event is counted as active or paused, and as inferred, even if spans nest.
 - The two counts of ends are exactly those of the key's spans, by the rule for borders above.
 - A window and a key have one row if they have any active time, paused time or end, and otherwise none. It has the figures that a lookup gives, and the rows are in the order of your windows.
 
@@ -196,9 +205,9 @@ The proofs of pairing are checked for three kinds of key: an Int, a Text, and a 
 
 ## What's only tested
 - The exact depths. It's proved only that they're 0 without nesting, and greater for an inner span.
-- That a doubled pause or resume is always listed, and not used by its span, and that one with no open span is called `:not_started`.
-- That a span is presumed only for its key's first event, and so that a resume which shows a presumed span is never called `:not_paused`.
-- The finer points of a span that's dropped: which of its pauses and resumes were doubled, that it had no silence that was too long before its last event, and that its timeouts count from a presumed start and only from events that were used.
+- That a doubled pause or resume is always listed, and not used by its span, and that one with no open span is called `:not_started` or given its allowance.
+- That a span is presumed from the period's start only for its key's first event, and so that a resume which shows a presumed span is never called `:not_paused`.
+- The finer points of a span that's dropped: which of its pauses and resumes were doubled, that it had no silence that was too long before its last event, and that its timeouts count from a presumed or an assumed start and only from events that were used.
 - The order of spans that start together, and that a pause and a resume at one moment divide a stretch where a repeated start doesn't.
 - The order of the keys among a window's rows.
 - That the spans which start while another is open, as the totals judge that from times, are just those that were nested in it.
