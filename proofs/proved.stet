@@ -212,7 +212,6 @@ proof fn lost_start_is_inferred(
     }
   } by {
     key_is_tidy(all, log, period, key)
-    prove any own in spans_of(all, key) { identical(own, span) }
     prove is_innermost(span, spans_of(all, key), now)
   }
 }

@@ -121,16 +121,11 @@ proof fn extending_keeps_sound<K: Key + Copy + Owned>(
 
   claim after.stays_sound(before, taken)
 
-  unfold after.stays_sound(before, taken)
   if before.is_sound() and before.is_before(taken) and before.log.has(taken) {
-    unfold before.is_sound()
     prove after.is_well_nested()
     prove after.knows_last_end()
-    prove after.has_explained_starts()
-    prove after.knows_last_used()
     prove after.has_not_been_silent()
     prove after.has_placed_events()
-    prove after.has_used_innermost()
     prove after.has_placed_doubles()
     prove after.is_sound()
   }
