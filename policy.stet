@@ -48,7 +48,7 @@ pub fn Policy.deadline(self, started: Moment, last_used: Moment, limit: Moment) 
 
 // The earliest that a span can have begun and not have timed out before its first event, at
 // `first`, if it began no more than `allowance` before that.
-pub fn Policy.reach_back(self, first: Moment, allowance: Allowance) -> Moment {
+internal fn Policy.reach_back(self, first: Moment, allowance: Allowance) -> Moment {
   first - min(allowance, min(@max_length else allowance, @max_silence else allowance))
 }
 
