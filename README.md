@@ -151,6 +151,8 @@ Windows are Periods that you choose. They may come in any order, overlap, repeat
 | `inferred_active`, `inferred_paused` | How much of `active` and of `paused` is inferred. If the span that decides a moment has an inferred start, that's its time before its first event. If it has an inferred end, it's its time after the last event that it, or a span nested in it, used. A window's edge makes nothing inferred. |
 | `observed_ends`, `inferred_ends` | How many of the key's spans ended, at any depth. An end on a border counts for the window that ends there, except that one at the very start of the period counts for a window that begins there. A window that takes no time counts none. |
 
+Don't total pairings that you've joined with `append`, such as one for each day. Where one's span ends at the period's edge just as the next one's begins, its inferred time is reported as observed. Join the logs, and pair them once.
+
 Two things can make a machine look idle when it wasn't:
 - **Anomalies add nothing.** So a run that `still_open: :anomaly` dropped shows as idle, though spans that stopped inside it still count.
 - **A pairing doesn't record its period.** If you give `total` a longer one than you gave `pair`, the extra time shows as idle, and not as unobserved.
@@ -158,56 +160,68 @@ Two things can make a machine look idle when it wasn't:
 A million events over a year of eight-hour shifts took from 0.1 to about 1 second to total in test/large_totals.stet, with a key for every run, very deep nesting or every start lost. The time also grows with the number of rows, and a run that never stops has one in every later window, unless a timeout ends it.
 
 ## What's proved
-For every log, period and policy:
+These hold for every log, period and policy, within [the limits below](#where-the-proofs-stop).
 
 **Events**
 - Every event is used by exactly one span or listed once as an anomaly, and nothing else appears in the result.
 - A span's events all have its key and lie within it. They're in order of time, and those that tie are in the order given.
-- An event that a span uses came while no other span of its key was open, apart from shallower ones.
+- An event that's used goes to the innermost open span of its key, or begins a new innermost one.
 - The spans are in order of their starts, and the anomalies in the order of your list.
 
 **Active and paused time**
-- A span's active and paused time add up to its length. Each moment from its start up to its end is in exactly one stretch, and no other moment is in any.
+- A span's active and paused time add up to its length. Its stretches cover it exactly once, are in order, and each take some time.
 - A span is paused from each of its pauses to its next resume, or to its end. If its first event is a resume, it's paused until then too. The rest is active.
-- Each list of stretches is in order, and every stretch takes some time.
 
 **Starts and ends**
-- An end is marked as observed exactly when the span's last event is a stop, and it then has that stop's time. The same goes for a start and the first event. So an end that was inferred from a timeout or the period's edge is never presented as observed.
-- A span lies within the period. A start is only inferred at depth 0. It's either the period's start, under `:from_period_start`, or `:assumed`, under an allowance.
-- An assumed start is no more than the allowance or either timeout before the span's first event. It's the whole allowance before it, unless it's exactly a timeout before it, at the period's start, or at the end of an earlier span of its key.
-- A key's spans overlap only under `:nest`, and then the deeper one lies within the other, and starts no earlier than the other's first event. A span uses a start after its first event only under `:repeat`.
-- No span is longer than `max_length`. No moment of one is more than `max_silence` after both its start and the last event that a span of its key used.
-- A `:timeout` end is exactly where one of those runs out, counting `max_length` from the start of the span or of one around it. A nested span only times out together with the outermost.
-- A span never takes in a start, as a repeat or as a nested span, at the moment when its `max_length` runs out, and no start is used by a span that times out at that very moment.
-- Where these rules speak of an open span, one that times out is still open for the events at that moment. If its `max_length` or an outer span's ran out, under `:repeat` or `:nest`, that's only until a start comes. One with an assumed start isn't yet open for the events at that very moment that come before its own first.
-- A `:restart` end is at a later start of its key, a `:period_edge` end at the period's end, and a `:last_event` end at the last event that a span of its key used. Each is given only under the policy that asks for it, and the last two only if no timeout had run out by the period's end.
+- An end is marked as observed exactly when the span's last event is a stop, and it then has that stop's time. The same goes for a start and the first event. So nothing that was inferred is presented as observed.
+- A span lies within the period.
+- A start is only inferred at depth 0, and as your policy asks: at the period's start, or by the allowance.
+- An assumed start is the whole allowance before the span's first event, unless it's cut short. It's only cut short to the period's start, to the end of an earlier span of its key, or to the length of a timeout.
+- An end is only inferred as your policy asks, and is where its basis says: at a later start of its key, at a timeout, at the period's end, or at the last event that a span of its key used.
+- A key's spans overlap only under `:nest`. The inner one then lies within the outer, and starts no earlier than the outer's first event.
+- A span uses a start after its first event only under `:repeat`.
+
+**Timeouts**
+- No span is longer than `max_length`, or goes on for more than `max_silence` without an event that a span of its key used.
+- A `:timeout` end is exactly where one of those ran out. A nested span only times out together with the outermost.
+- A span only ends as `:period_edge` or `:last_event` if neither had run out by the period's end.
+- A start never joins a span, as a repeat or as a nested span, just as its `max_length` runs out. No start is used by a span that times out at that very moment.
 
 **Anomalies**
-- The reason is `:outside_period` exactly when the event is outside. A start within the period is always used by a span, unless the policy drops open spans.
-- With an allowance, no event is `:not_started`, and every stop within the period is used by a span.
-- An event is `:not_started` or `:never_stopped` only if none of its key's spans was open when it came. No event is `:not_started` after a `:never_stopped` one of its key, or when the policy should have presumed a span for it, and a stop is never `:never_stopped`.
-- A `:never_stopped` event is less than `max_length` before the period's end, and its key has some event less than `max_silence` before that end. Unless spans nest, no span of its key uses a later event, and under `:restart` no later start is dropped too.
-- If a span was open for an event that's `:already_paused` or `:not_paused`, the last pause or resume that the innermost such span had used was of the same kind, or the event is a resume and the span had used neither.
+- An event is `:outside_period` exactly when it's outside.
+- A start within the period is always used by a span, unless the policy drops open spans.
+- With an allowance, every stop within the period is used by a span, and no event is `:not_started`.
+- An event is `:not_started` or `:never_stopped` only if none of its key's spans was open when it came.
+- No event is `:not_started` if `:from_period_start` should have given it a span, or after a `:never_stopped` event of its key.
+- A `:never_stopped` event is never a stop. It's less than `max_length` before the period's end, and its key has some event less than `max_silence` before that end.
+- Unless spans nest, no span of a key uses an event that's later than a `:never_stopped` one. Under `:restart`, no later start is dropped either.
+- While a span is open, a pause is only `:already_paused` if the innermost span has a pause that it hasn't resumed from, and a resume is only `:not_paused` if it has none.
 
-**Totals,** for every key and window, given the period that the log was paired with
+**Totals,** for every key and window
 - A key's active, paused, idle and unobserved time add up to the window's length. None is negative, and no more time is inferred than is active or paused.
 - Cutting a window in two changes no total: every figure of the two parts adds up to that of the whole.
-- The unobserved time is exactly the part of the window that's outside the period. A moment in the period is idle exactly if no span of the key is open, and otherwise is active or paused as the innermost open span is.
-- That moment is inferred exactly if it's before the first event of a span whose start was inferred, or if the span's end was inferred and it has no later event and no span of its key starts later while it's open.
-- So a guess is never reported as observed. Active or paused time is only observed between two of the key's events. In any span, a moment is only observed if a span of its key used a later event by that span's end, and unless spans nest, only between two of the span's own. A window only has an observed end if the log has a stop of the key in it or on its border.
-- All the time from an assumed start to its span's first event is counted as active or paused, and as inferred, even if spans nest.
+- The unobserved time is exactly the part of the window that's outside the period. A moment in the period is idle if no span of the key is open, and otherwise is active or paused as the innermost open span is.
+- That span's time is inferred before its first event, if its start was inferred. If its end was, its time is inferred after its last event, unless another span of its key has yet to start inside it. No other time is inferred.
+- So a guess is never reported as observed. Active or paused time is only observed between two of the key's events, and unless spans nest, between two of the same span's. An end is only observed where the log has a stop.
+- All the time that an allowance adds is counted as active or paused, and as inferred, even if spans nest.
 - The two counts of ends are exactly those of the key's spans, by the rule for borders above.
 - A window and a key have one row if they have any active time, paused time or end, and otherwise none. It has the figures that a lookup gives, and the rows are in the order of your windows.
 
-Pairing and totalling also end and don't panic, provided that your three functions do the same.
+Pairing and totalling also end and don't panic, provided that your three functions do the same. Building a Period that's backward does panic, and so does a timeout or an allowance that isn't above 0.
 
-The proofs of pairing are checked for three kinds of key: an Int, a Text, and a record that holds a tuple. Those of totals are checked for an Int. They speak of the spans in the result, and so say little about one that `still_open: :anomaly` dropped. rules.stet and moments.stet define their terms, and proved.stet states the main ones for one call, along with the harms that they rule out. Nothing is left to a check at run time, except that a Period or a timeout that you build is tested for being valid.
+### Where the proofs stop
+- **The rules for totals are about the result of one call of `pair`,** given with the same period. If you join pairings with `append`, a guess can be reported as observed. REVIEWS.md has an example.
+- **The rules speak of the spans in the result,** and so say little about one that `still_open: :anomaly` dropped.
+- **They're checked for some kinds of key.** Pairing is proved for an Int, and for a record that holds a Text and a tuple. For a plain Text it's proved only as the demo calls it. Totals are proved for an Int. Other keys run the same code.
+
+rules.stet and moments.stet define the terms, such as whether a span counts as open for an event at the very moment that it starts or ends. proved.stet states the main rules for one call, along with the harms that they rule out.
 
 ## What's only tested
 - The exact depths. It's proved only that they're 0 without nesting, and greater for an inner span.
 - That a doubled pause or resume is always listed, and not used by its span, and that one with no open span is called `:not_started` or given its allowance.
 - That a span is presumed from the period's start only for its key's first event, and so that a resume which shows a presumed span is never called `:not_paused`.
 - The finer points of a span that's dropped: which of its pauses and resumes were doubled, that it had no silence that was too long before its last event, and that its timeouts count from a presumed or an assumed start and only from events that were used.
+- That under `:nest` with an allowance, a run that did stop is never dropped while its stop gets an assumed span.
 - The order of spans that start together, and that a pause and a resume at one moment divide a stretch where a repeated start doesn't.
 - The order of the keys among a window's rows.
 - That the spans which start while another is open, as the totals judge that from times, are just those that were nested in it.
