@@ -18,6 +18,7 @@
 11. Each moment counts once: a key's active, paused, idle and unobserved time add up to the window's length.
 12. Cutting a window in two changes no total: every figure of the two parts adds up to that of the whole.
 13. In the totals, time or an end that was inferred is never reported as observed.
+14. Time that's inferred in a day's own totals is never reported as observed once days are joined.
 
 ## Other rules
 - The period is the whole time that the log covers. An event outside it is an anomaly, and informs nothing, not even whether a span is presumed.
@@ -41,6 +42,6 @@
 - A doubled pause or resume changes no span, and so doesn't put off `max_silence`. A repeated start does.
 - No span is presumed from the period's start if it would have timed out before the key's first event.
 - In the totals, the innermost open span decides each moment. So a key is active while a nested span runs, even inside a paused one. Rule 7 is about each span's own time, and the outer span still counts that as paused.
-- A span's time is inferred before its first event if its start was, and after the last event that it or a span nested in it used if its end was. A span that starts just as another times out isn't nested in it, whatever its depth.
+- A span's time is inferred before its first event if its start was, and after the last event that it or a span nested in it used if its end was. A span that starts just as another times out isn't nested in it, whatever its depth, and nor is one from a later day's pairing.
 - An end on a border counts for the window that ends there. One at the very start of the period counts for a window that begins there instead, even if the period takes no time. A window that takes no time counts none.
 - A key's first span sets its place among a window's rows, even if that span is outside the window or takes no time.

@@ -151,7 +151,10 @@ Windows are Periods that you choose. They may come in any order, overlap, repeat
 | `inferred_active`, `inferred_paused` | How much of `active` and of `paused` is inferred. If the span that decides a moment has an inferred start, that's its time before its first event. If it has an inferred end, it's its time after the last event that it, or a span nested in it, used. A window's edge makes nothing inferred. |
 | `observed_ends`, `inferred_ends` | How many of the key's spans ended, at any depth. An end on a border counts for the window that ends there, except that one at the very start of the period counts for a window that begins there. A window that takes no time counts none. |
 
-Don't total pairings that you've joined with `append`, such as one for each day. Where one's span ends at the period's edge just as the next one's begins, its inferred time is reported as observed. Join the logs, and pair them once.
+You can also pair each day's log on its own with one policy, join the pairings with `append` and `sort`, and total them for the whole time. If each period begins where the last one ended, each day keeps the active, paused and inferred time that it has alone.
+- **Spans aren't merged across a border,** so a run that crosses one has a span on each side, as far as the policy gives it one. Ends count by the rule for borders above.
+- **Where events at the very border leave it unclear whether a run lasted until then, its time counts as inferred.** Only its own day's log can show that it did. A start at the border in the next day's log never does, even under `:nest`.
+- **Nothing is promised for periods that overlap.**
 
 Two things can make a machine look idle when it wasn't:
 - **Anomalies add nothing.** So a run that `still_open: :anomaly` dropped shows as idle, though spans that stopped inside it still count.
@@ -204,13 +207,14 @@ These hold for every log, period and policy, within [the limits below](#where-th
 - That span's time is inferred before its first event, if its start was inferred. If its end was, its time is inferred after its last event, unless another span of its key has yet to start inside it. No other time is inferred.
 - So a guess is never reported as observed. Active or paused time is only observed between two of the key's events, and unless spans nest, between two of the same span's. An end is only observed where the log has a stop.
 - All the time that an allowance adds is counted as active or paused, and as inferred, even if spans nest.
+- When a day's pairing is joined to those of earlier and later days, each moment of that day is active, paused and inferred just as it is in the day's own totals.
 - The two counts of ends are exactly those of the key's spans, by the rule for borders above.
 - A window and a key have one row if they have any active time, paused time or end, and otherwise none. It has the figures that a lookup gives, and the rows are in the order of your windows.
 
 Pairing and totalling also end and don't panic, provided that your three functions do the same. Building a Period that's backward does panic, and so does a timeout or an allowance that isn't above 0.
 
 ### Where the proofs stop
-- **The rules for totals are about the result of one call of `pair`,** given with the same period. If you join pairings with `append`, a guess can be reported as observed. REVIEWS.md has an example.
+- **The rules for totals are about the result of one call of `pair`,** given with the same period, apart from the one about joining. That's proved for days that are appended in order and then sorted.
 - **The rules speak of the spans in the result,** and so say little about one that `still_open: :anomaly` dropped.
 - **They're checked for some kinds of key.** Pairing is proved for an Int, and for a record that holds a Text and a tuple. For a plain Text it's proved only as the demo calls it. Totals are proved for an Int. Other keys run the same code.
 
@@ -224,8 +228,9 @@ rules.stet and moments.stet define the terms, such as whether a span counts as o
 - That under `:nest` with an allowance, a run that did stop is never dropped while its stop gets an assumed span.
 - The order of spans that start together, and that a pause and a resume at one moment divide a stretch where a repeated start doesn't.
 - The order of the keys among a window's rows.
+- That days can be joined in any order, and totalled without `sort`.
 - That the spans which start while another is open, as the totals judge that from times, are just those that were nested in it.
 
-Examples cover these. The dividing of stretches is also checked against each span's own events, and the rest against a separate model that ticks through each second. For pairing, both checks run on every order of five events and on generated logs, which are also moved to other times and scaled down to a microsecond, or have hundreds of events at one moment. Totals are compared with the model's on generated logs and windows, and on every order of five nested events. Tuple and record keys are compared with Text ones. Generated logs of a daily job check that each day keeps its own span at depth 0, whichever stops are lost.
+Examples cover these. The dividing of stretches is also checked against each span's own events, and the rest against a separate model that ticks through each second. For pairing, both checks run on every order of five events and on generated logs, which are also moved to other times and scaled down to a microsecond, or have hundreds of events at one moment. Totals are compared with the model's on generated logs and windows, and on every order of five nested events. Joined days are compared with the model of each day alone, on generated days and on every order of up to four events at a border. Tuple and record keys are compared with Text ones. Generated logs of a daily job check that each day keeps its own span at depth 0, whichever stops are lost.
 
 test/importer.sh releases five programs that import the package, two of which are the examples above, and checks what they print. A program that claims nothing about its spans has none of the package's claims to prove. One that does proves them again for its own key, which is tried for nine kinds of key in slow/keys.sh. The gate doesn't run that, so run it after changing a proof.

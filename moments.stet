@@ -45,7 +45,8 @@ pub spec fn is_after_last_event<K: Owned>(span: Span<K>, now: Moment) -> Bool {
 pub spec fn starts_inside<K: Owned>(inner: Span<K>, outer: Span<K>, now: Moment) -> Bool {
   now < inner.start.at and match outer.end.basis {
     :observed | :restart | :timeout | :assumed => inner.start.at < outer.end.at
-    :period_edge | :last_event => inner.start.at <= outer.end.at
+    :period_edge | :last_event =>
+      inner.start.at < outer.end.at or (inner.start.at == outer.end.at and outer.was_seen_at_end)
   }
 }
 

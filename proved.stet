@@ -4,7 +4,7 @@
 // fields, which may hold anything, so they stand for any key, time and role.
 part proofs/proved
 
-import ./moments { is_innermost, is_open_at, is_state_at, state_in }
+import ./moments { State, is_innermost, is_open_at, is_state_at, state_in }
 import ./rules
 import ./span { are_in_sequence, covering }
 import ./spans { Event, Figures, Pairing, Period, Policy, Role, Span, Totals }
@@ -34,6 +34,7 @@ pub fn pair_any_log(log: [Line], period: Period, policy: Policy) -> Pairing<Int>
 
   claim are_tidy(result.spans, log, period)
   claim every span in result.spans { span.depth == 0 or policy.second_start == :nest }
+  claim every span in result.spans { is_marked_if_seen(span, result.spans) }
 
   pairing = spans.pair(log, line => line.key, line => line.at, line => line.role, period, policy)
   proof spans_are_nested(pairing, policy)
@@ -53,7 +54,20 @@ pub fn pair_any_log(log: [Line], period: Period, policy: Policy) -> Pairing<Int>
     later_spans_are_deeper(pairing, inner.key, its_log, period, policy)
   }
 
+  prove every span in pairing.spans { is_marked_if_seen(span, pairing.spans) } by {
+    timing_marks_span(span, pairing.spans, period, policy)
+  }
+
   pairing
+}
+
+// A span is marked exactly if it never stopped, and a span of its key has an event at its very end.
+// So in one pairing, any start at that moment is nested in it.
+pub spec fn is_marked_if_seen(span: Span<Int>, all: [Span<Int>]) -> Bool {
+  span.was_seen_at_end
+    == (span.end.basis is :period_edge | :last_event and any other in all {
+      other.key == span.key and rules.has_event_at(other.events, span.end.at)
+    })
 }
 
 pub data Job { host: Text, attempt: (Int, Int) }
@@ -289,6 +303,10 @@ pub fn total_joined(
 
   alone = spans.total(day, period, []).figures(key, window)
   together = spans.total(joined, whole, []).figures(key, window)
+  prove adds_only_outside(day.spans, joined.spans, period)
+  proof joining_keeps_time(
+    day.spans, joined.spans, log, period, whole, key, alone, together, window,
+  )
   (alone, together)
 }
 

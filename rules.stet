@@ -157,6 +157,7 @@ pub spec fn has_explained_end<K: Owned>(
       is_last_heard(span.key, spans, heard, period.to)
         and policy.is_running_at(span.start.at, heard, period.to)
         and span.end.at == if span.end.basis == :last_event { heard } else { period.to }
+        and span.was_seen_at_end == (heard == span.end.at)
     }
     :assumed => false
   }

@@ -44,12 +44,16 @@ pub type Span<K: Owned> {
   pub readonly events: List<Event>,
   // The index of the first of those, which orders spans that start together.
   internal readonly first_index: Size,
+  // It never stopped, but an event at the very moment of its end shows that it lasted until then.
+  // That's one of its own or of a span nested in it, and never one from another pairing.
+  internal readonly was_seen_at_end: Bool,
 }
   claim @start.at <= @end.at
   claim tiles(@active, @paused, @start.at, @end.at)
   claim not @events.is_empty() and all_between(@events, @start.at, @end.at)
   claim is_honest(@start, @events[0], :start)
   claim is_honest(@end, @events[@events.size - 1], :stop)
+  claim not @was_seen_at_end or @end.basis is :period_edge | :last_event
   // It's paused from each pause to the next resume, and active for the rest of its time.
   claim every now: Moment {
     covering(@paused, now) == Int(@start.at <= now < @end.at and is_paused_at(@events, now))
@@ -90,10 +94,10 @@ internal fn Span.reaches_back(self) -> Bool {
 }
 
 // Whether a later span of its key that starts at `at` is nested in it. Depths can't tell, since the
-// span that the later one was in may have been dropped. A span that never stopped is still open for
-// a start at its very end, but one that timed out or was restarted there is not.
+// span that the later one was in may have been dropped. Nor can times, at its very end, since the
+// later one may have followed a timeout or a restart, or be from the next day's pairing.
 internal fn Span.takes_in(self, at: Moment) -> Bool {
-  at < @end.at or (at == @end.at and @end.basis is :period_edge | :last_event)
+  at < @end.at or (at == @end.at and @was_seen_at_end)
 }
 
 fn total_length(stretches: [Period]) -> Duration {
@@ -202,14 +206,17 @@ internal fn OpenSpan.stopped_by<K: Owned>(
     paused: @paused,
     events: @events + [stop],
     first_index: @first_index,
+    was_seen_at_end: false,
   }
 }
 
+// `last_used` is the time of the latest event that it or a span nested in it has used.
 internal fn OpenSpan.ended<K: Owned>(
   take self,
   take key: K,
   depth: Size,
   end: Boundary,
+  last_used: Moment,
 ) -> Span<K> {
   proved require not end.is_observed() and not @events.is_empty() and @is_up_to(end.at)
 
@@ -223,6 +230,7 @@ internal fn OpenSpan.ended<K: Owned>(
     paused: @paused,
     events: @events,
     first_index: @first_index,
+    was_seen_at_end: end.basis is :period_edge | :last_event and last_used == end.at,
   }
 }
 

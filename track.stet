@@ -213,7 +213,7 @@ fn Track.end_open(edit self, end: Boundary) {
     invariant @has_same_events(old self)
     invariant @has_ended_spans(old self, end)
 
-    @done.spans.push(span.ended(@key, @open.size, end))
+    @done.spans.push(span.ended(@key, @open.size, end, @last_used))
   }
 
   proof ending_keeps_sound(old self, self, end)

@@ -5,6 +5,7 @@ part of proved
 pub spec fn are_tidy(all: [Span<Int>], log: [Line], period: Period) -> Bool {
   (every span in all {
     span.is_within(period)
+      and are_in_sequence(span.events)
       and (span.start.is_observed() or span.depth == 0)
       and every event in span.events {
         log.has(Line { key: span.key, at: event.at, role: event.role })
@@ -22,11 +23,12 @@ spec fn are_deeper_if_later(all: [Span<Int>]) -> Bool {
   }
 }
 
-// A span that never stopped is around any of its key that starts later.
+// A span that never stopped is around any other of its key that has an event after its start.
 spec fn is_deeper_if_later(outer: Span<Int>, inner: Span<Int>) -> Bool {
   if outer.key == inner.key
       and outer.end.basis is :period_edge | :last_event
-      and outer.start.at < inner.start.at {
+      and outer.start.at < inner.events[inner.events.size - 1].at
+      and not identical(outer, inner) {
     outer.depth < inner.depth
   } else {
     true
@@ -239,5 +241,93 @@ proof fn observed_end_has_stop(
     prove every span in all {
       not span.end.is_observed() or log.has(Line { key: span.key, at: span.end.at, role: :stop })
     }
+  }
+}
+
+proof fn timing_marks_span(span: Span<Int>, all: [Span<Int>], period: Period, policy: Policy) {
+  require rules.is_well_timed(span, all, period, policy)
+  require every other in all { other.is_within(period) }
+  claim is_marked_if_seen(span, all)
+
+  unfold rules.is_well_timed(span, all, period, policy)
+}
+
+// `joined` has all of a day's spans, and any others are before or after its period.
+spec fn adds_only_outside(day: [Span<Int>], joined: [Span<Int>], period: Period) -> Bool {
+  (every span in day {
+    any kept in joined { identical(kept, span) }
+  })
+    and every span in joined {
+      span.end.at <= period.from
+        or period.to <= span.start.at
+        or any own in day { identical(own, span) }
+    }
+}
+
+proof fn joining_keeps_time(
+  day: [Span<Int>],
+  joined: [Span<Int>],
+  log: [Line],
+  period: Period,
+  whole: Period,
+  key: Int,
+  alone: Figures,
+  together: Figures,
+  window: Period,
+) {
+  require are_tidy(day, log, period) and every span in day { is_marked_if_seen(span, day) }
+  require adds_only_outside(day, joined, period) and window.length() == 1us
+  require whole.from <= period.from <= window.from and window.to <= period.to <= whole.to
+  require alone.follow(spans_of(day, key), window, period)
+  require together.follow(spans_of(joined, key), window, whole)
+  claim have_same_time(alone, together)
+
+  spec own = spans_of(day, key)
+  key_is_tidy(day, log, period, key)
+  prove every span in own { is_marked_if_seen(span, own) }
+  prove adds_only_outside(own, spans_of(joined, key), period)
+  joining_keeps_state(own, spans_of(joined, key), period, key, window.from)
+}
+
+proof fn joining_keeps_state(
+  own: [Span<Int>],
+  joined: [Span<Int>],
+  period: Period,
+  key: Int,
+  now: Moment,
+) {
+  require are_well_nested(own) and are_deeper_if_later(own)
+  require every span in own {
+    span.key == key
+      and span.is_within(period)
+      and are_in_sequence(span.events)
+      and is_marked_if_seen(span, own)
+  }
+
+  require adds_only_outside(own, joined, period) and period.from <= now < period.to
+  claim every alone: State {
+    every together: State {
+      if is_state_at(alone, own, now) and is_state_at(together, joined, now) { alone == together }
+    }
+  }
+
+  deepest_is_innermost(own, now)
+  prove every span in own {
+    if is_innermost(span, own, now) {
+      is_innermost(span, joined, now) and state_in(span, joined, now) == state_in(span, own, now)
+    }
+  } by {
+    marked_span_is_shown(span, own, key, now)
+  }
+}
+
+// What showed that a span lasted is in its own day, so a later day's span has nothing to add.
+proof fn marked_span_is_shown(span: Span<Int>, own: [Span<Int>], key: Int, now: Moment) {
+  require are_deeper_if_later(own)
+    and every other in own { other.key == key and are_in_sequence(other.events) }
+  require any kept in own { identical(kept, span) }
+  require is_innermost(span, own, now) and is_marked_if_seen(span, own)
+  claim if span.was_seen_at_end and moments.is_after_last_event(span, now) {
+    any inner in own { moments.starts_inside(inner, span, now) }
   }
 }

@@ -240,18 +240,20 @@ spec fn Track.has_ended_spans(self, before: Track<K>, end: Boundary) -> Bool {
       any kept in @done.spans { identical(kept, span) }
     })
     and (every span in @done.spans {
-      (any was in before.done.spans { identical(was, span) }) or is_end_of(span, before.open, end)
+      (any was in before.done.spans { identical(was, span) }) or before.is_ended_as(span, end)
     })
     and every depth in @open.size..before.open.size {
-      any span in @done.spans { span.depth == depth and is_end_of(span, before.open, end) }
+      any span in @done.spans { span.depth == depth and before.is_ended_as(span, end) }
     }
 }
 
-spec fn is_end_of<K: Owned>(span: Span<K>, open: [OpenSpan], end: Boundary) -> Bool {
-  span.depth < open.size
-    and span.start == open[span.depth].start
-    and span.events == open[span.depth].events
+// `span` is one of the open spans, once that has been given this end.
+spec fn Track.is_ended_as(self, span: Span<K>, end: Boundary) -> Bool {
+  span.depth < @open.size
+    and span.start == @open[span.depth].start
+    and span.events == @open[span.depth].events
     and span.end == end
+    and (end.basis is :restart | :timeout or span.was_seen_at_end == (@last_used == end.at))
 }
 
 // The log and the policy give a reason for the open spans to end here.
@@ -299,7 +301,7 @@ proof fn ending_keeps_sound<K: Key + Copy + Owned>(
     }
 
     prove every span in after.done.spans {
-      if is_end_of(span, before.open, end) {
+      if before.is_ended_as(span, end) {
         rules.keeps_to_max_silence(span, after.done.spans, after.policy)
       }
     }
@@ -310,13 +312,13 @@ proof fn ending_keeps_sound<K: Key + Copy + Owned>(
     }
 
     prove every span in after.done.spans {
-      if is_end_of(span, before.open, end) {
+      if before.is_ended_as(span, end) {
         rules.has_explained_end(span, after.done.spans, after.period, after.policy)
       }
     }
 
     prove every span in after.done.spans {
-      if is_end_of(span, before.open, end) {
+      if before.is_ended_as(span, end) {
         rules.has_explained_start(
           span.start,
           span.events[0],
