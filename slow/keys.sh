@@ -1,10 +1,19 @@
 #!/bin/sh
-# For each kind of key, proves a program whose claims rest on the package's. Run it from the
-# project's top after changing a proof. It takes some minutes.
+# For each kind of key, releases a program with a claim that has nothing to do with spans, and then
+# one whose claims rest on the package's. Run it from the project's top after changing a proof. It
+# takes about a quarter of an hour, or name the types to try, as in `slow/keys.sh Char 'Bool?'`.
 #
-# Such a program proves the package's claims again for its own key, without proofs/found. So a
-# step that's only just in reach for our keys can be out of reach for its.
+# Both prove the package's claims again for their own key, without proofs/found. So a step that's
+# only just in reach for our keys can be out of reach for theirs. To leave room for the keys that
+# aren't here, these have to pass with `stet prove`, which gives up sooner than a release does.
 set -eu
+
+# There's one of each kind that a key can be made of, and one of each way to put those together.
+if [ $# -eq 0 ]; then
+  set -- Bool Char u8 Int i128 Moment Duration Text Role Only \
+    'Bool?' 'Char?' 'Int?' 'Text?' 'Job?' 'List<Bool>' 'List<Text>' '[u8; 4]' \
+    '(Bool, Char)' '(Text, Int?)' Letter Job Source
+fi
 
 package=$PWD
 work=$(mktemp -d)
@@ -16,20 +25,30 @@ cd app
 stet add "$package" local/spans
 
 status=0
-for key in 'Text' 'Text?' 'Int?' 'List<Text>' '[u8; 4]' '(Text, Int?)' 'Job' 'Job?' 'Source'; do
+prove_and_release() {
   rm -rf proofs
-  cat > src/main.stet <<END
+  if { stet prove --time-limit none && stet release --no-tests; } > ../printed 2>&1; then
+    echo "$1: released"
+  else
+    echo "$1: NOT RELEASED"
+    cat ../printed
+    status=1
+  fi
+}
+
+for key in "$@"; do
+  cat > ../claiming.stet <<END
 import local/spans { Event, Figures, Pairing, Period, Policy, Role }
 
+pub data Letter { letter: Char }
 pub data Job { host: Text, user: Text? }
+pub type Only = only
 pub type Source = console | remote(Text)
 data Line { key: $key, at: Moment, role: Role }
 
 fn runs(log: [Line], period: Period, policy: Policy) -> Pairing<$key> {
   claim every span in result.spans { span.active_time() + span.paused_time() == span.length() }
-  claim every index, line in log {
-    result.uses(Event { index, at: line.at, role: line.role }) == 1
-  }
+  claim every index, line in log { result.uses(Event { index, at: line.at, role: line.role }) == 1 }
 
   spans.pair(log, line => line.key, line => line.at, line => line.role, period, policy)
 }
@@ -48,13 +67,19 @@ fn main() {
 }
 END
 
-  if stet prove --thorough > ../printed 2>&1; then
-    echo "$key: proved"
-  else
-    echo "$key: NOT PROVED"
-    cat ../printed
-    status=1
-  fi
+  grep -v '^  claim' ../claiming.stet > src/main.stet
+  cat >> src/main.stet <<'END'
+
+fn percent(part: Int) -> Int {
+  claim 0 <= result <= 100
+
+  part.clamp(0, 100)
+}
+END
+  prove_and_release "$key, with an unrelated claim"
+
+  cp ../claiming.stet src/main.stet
+  prove_and_release "$key, with claims about spans"
 done
 
 exit $status
