@@ -233,4 +233,9 @@ rules.stet and moments.stet define the terms, such as whether a span counts as o
 
 Examples cover these. The dividing of stretches is also checked against each span's own events, and the rest against a separate model that ticks through each second. For pairing, both checks run on every order of five events and on generated logs, which are also moved to other times and scaled down to a microsecond, or have hundreds of events at one moment. Totals are compared with the model's on generated logs and windows, and on every order of five nested events. Joined days are compared with the model of each day alone, on generated days and on every order of up to four events at a border. Tuple and record keys are compared with Text ones. Generated logs of a daily job check that each day keeps its own span at depth 0, whichever stops are lost.
 
-test/importer.sh releases five programs that import the package, two of which are the examples above, and checks what they print. A program that claims nothing about its spans has none of the package's claims to prove. One that does proves them again for its own key, which is tried for nine kinds of key in slow/keys.sh. The gate doesn't run that, so run it after changing a proof.
+test/importer.sh releases five programs that import the package, two of which are the examples above, and checks what they print. test/letter_key.sh does the same for the first example, with a Char for its key and a claim of its own.
+
+## What a release has to prove
+A program with no claims at all has none of the package's to prove. One that has any claim, even one that has nothing to do with spans, proves some 40 or more of the package's again for its own key. That takes about 15 to 40 seconds, and later releases reuse the result from Stet's cache.
+
+Both an unrelated claim and claims about spans are tried for 23 kinds of key in slow/keys.sh. The gate doesn't run that, so run it after changing a proof.

@@ -304,11 +304,13 @@ proof fn ending_keeps_sound<K: Key + Copy + Owned>(
       if before.is_ended_as(span, end) {
         rules.keeps_to_max_silence(span, after.done.spans, after.policy)
       }
+    } by {
+      ending_keeps_to_max_silence(before, after, end, span)
     }
 
     if not before.open.is_empty() {
-      prove rules.is_last_heard(after.key, after.done.spans, before.last_used, end.at)
-      prove rules.is_last_heard(after.key, after.done.spans, before.last_used, after.period.to)
+      ending_keeps_last_heard(before, after, end, end.at)
+      ending_keeps_last_heard(before, after, end, after.period.to)
     }
 
     prove every span in after.done.spans {
@@ -347,7 +349,53 @@ proof fn ending_keeps_sound<K: Key + Copy + Owned>(
   }
 }
 
-// This is a lemma of its own so that the search is short for any key. slow/keys.sh tries several.
+// The next three are lemmas of their own so that the search is short for any key. slow/keys.sh
+// tries each kind.
+proof fn ending_keeps_to_max_silence<K: Key + Copy + Owned>(
+  before: Track<K>,
+  after: Track<K>,
+  end: Boundary,
+  span: Span<K>,
+) {
+  require after.open.is_empty() and after.has_ended_spans(before, end)
+  require before.has_not_been_silent() and before.knows_last_used()
+  require before.policy.allows_silence(before.last_used, end.at)
+  require before.is_ended_as(span, end) and identical(span.key, after.key)
+  claim rules.keeps_to_max_silence(span, after.done.spans, after.policy)
+
+  // Each event that had been used is now in a finished span.
+  prove every now: Moment {
+    if before.has_recent_event(now) {
+      any other in after.done.spans { rules.has_recent_event(other.events, now, after.policy) }
+    }
+  }
+
+  // Up to `last_used` the span had such an event already, and after that the last one serves.
+  prove every now: Moment {
+    if span.start.at < now <= end.at and not before.policy.allows_silence(span.start.at, now) {
+      before.has_recent_event(now)
+    }
+  } by {
+    cases now <= before.last_used
+  }
+}
+
+spec fn Track.has_recent_event(self, now: Moment) -> Bool {
+  (any open in @open { rules.has_recent_event(open.events, now, @policy) })
+    or any span in @done.spans { rules.has_recent_event(span.events, now, @policy) }
+}
+
+proof fn ending_keeps_last_heard<K: Key + Copy + Owned>(
+  before: Track<K>,
+  after: Track<K>,
+  end: Boundary,
+  until: Moment,
+) {
+  require after.open.is_empty() and after.has_ended_spans(before, end)
+  require not before.open.is_empty() and before.knows_last_used()
+  claim rules.is_last_heard(after.key, after.done.spans, before.last_used, until)
+}
+
 proof fn ending_keeps_rejection<K: Key + Copy + Owned>(
   before: Track<K>,
   after: Track<K>,

@@ -1,11 +1,12 @@
 #!/bin/sh
 # For each kind of key, releases a program with a claim that has nothing to do with spans, and then
 # one whose claims rest on the package's. Run it from the project's top after changing a proof. It
-# takes about a quarter of an hour, or name the types to try, as in `slow/keys.sh Char 'Bool?'`.
+# takes about a minute for each key, so you can name some, as in `slow/keys.sh Char 'Bool?'`.
 #
 # Both prove the package's claims again for their own key, without proofs/found. So a step that's
 # only just in reach for our keys can be out of reach for theirs. To leave room for the keys that
-# aren't here, these have to pass with `stet prove`, which gives up sooner than a release does.
+# aren't here, these have to pass with `stet prove`, which gives up sooner than a release does. It
+# gets no cache, since a proof that was found for one key can guide the search for the next.
 set -eu
 
 # There's one of each kind that a key can be made of, and one of each way to put those together.
@@ -27,7 +28,7 @@ stet add "$package" local/spans
 status=0
 prove_and_release() {
   rm -rf proofs
-  if { stet prove --time-limit none && stet release --no-tests; } > ../printed 2>&1; then
+  if { stet prove --fresh && stet release --no-tests; } > ../printed 2>&1; then
     echo "$1: released"
   else
     echo "$1: NOT RELEASED"
