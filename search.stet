@@ -9,8 +9,9 @@ part proofs/search
 import ./span { Period }
 import ./timeline { Timeline, wider_window_shows_run }
 
-// A window, and its position in the caller's list.
-pub data Window { index: Size, period: Period }
+// A window, and its position in the caller's list. It takes some time, so a key that runs all
+// through it has a row there, and the search never keeps such a key for nothing.
+pub data Window { index: Size, period: Period } where period.from < period.to
 
 // A key and its timeline. They're borrowed, since a position would need a guard at each use.
 pub data Candidate<K: Owned> { key: read K, timeline: read Timeline }

@@ -1,5 +1,6 @@
 // Totals many keys in many windows that give no rows, which should cost next to nothing.
-import spans { Figures, Period, Policy, Role }
+import random
+import spans { Figures, Period, Policy, Role, Row }
 
 const key_count = 10_000
 const window_count = 10_000
@@ -16,8 +17,13 @@ fn period(from: Int, to: Int) -> Period {
   Period { from: Moment.from_seconds(from), to: Moment.from_seconds(to) }
 }
 
-// Every key runs all through the period. The windows are followed by one from 0 to 50, which is the
-// only one that should have rows.
+// These are on both sides of the period, and some touch it.
+fn outside(i: Int) -> Period {
+  gap = i % 3 * i
+  if i % 2 == 0 { period(-gap - i, -gap) } else { period(end + gap, end + gap + i) }
+}
+
+// Every key runs all through the period. The windows are followed by one from 0 to 50.
 fn check(shape: Str, window_at: fn(Int) -> Period) {
   var log = List<Line>()
   for key in 0..key_count {
@@ -25,12 +31,13 @@ fn check(shape: Str, window_at: fn(Int) -> Period) {
     log.push(Line { key, second: end, role: :stop })
   }
 
+  whole = period(0, end)
   pairing = spans.pair(
     log,
     key: line => line.key,
     time: line => Moment.from_seconds(line.second),
     role: line => line.role,
-    period: period(0, end),
+    period: whole,
     policy: Policy {
       second_start: :restart,
       orphaned_stop: :from_period_start,
@@ -40,16 +47,36 @@ fn check(shape: Str, window_at: fn(Int) -> Period) {
 
   windows = List.filled_by(window_count, i => window_at(i)) + [period(0, 50)]
   began = Clock.monotonic()
-  rows = spans.total(pairing, period(0, end), windows).rows
+  rows = spans.total(pairing, whole, windows).rows
   took = Clock.monotonic() - began
   Console.print("{shape}: {took}, {rows.size} rows")
 
-  is_right = rows.size == key_count
-    and rows.all(row => row.window == window_count and row.figures == Figures { active: 50s })
-  if not is_right { fail WrongRows { shape } }
+  var expected = List<Row<Int>>()
+  for window, times in windows {
+    active = min(times.to, whole.to) - max(times.from, whole.from)
+    if active <= 0s { continue }
+    for key in 0..key_count {
+      expected.push(Row { window, key, figures: Figures { active } })
+    }
+  }
+
+  if rows != expected { fail WrongRows { shape } }
   if took > time_limit { fail TooSlow { shape } }
 }
 
 fn main() {
   check("windows that take no time", i => period(1 + 9 * i, 1 + 9 * i))
+  check(
+    "those among ordinary ones",
+    i => period(9 * i, 9 * i + if i % 2000 == 0 { 500 } else { 0 }),
+  )
+  check("windows outside the period", i => outside(i))
+
+  var rng = random.new(1)
+  drawn = List.filled_by(window_count, i => {
+    moment = rng.below(end + 1)
+    if rng.below(2) == 0 { outside(i) } else { period(moment, moment) }
+  })
+
+  check("all of those, in any order", i => if i % 2000 == 0 { period(i, 2 * i) } else { drawn[i] })
 }
