@@ -160,7 +160,7 @@ Two things can make a machine look idle when it wasn't:
 - **Anomalies add nothing.** So a run that `still_open: :anomaly` dropped shows as idle, though spans that stopped inside it still count.
 - **A pairing doesn't record its period.** If you give `total` a longer one than you gave `pair`, the extra time shows as idle, and not as unobserved.
 
-A million events over a year of eight-hour shifts took from 0.1 to about 1 second to total in test/large_totals.stet, with a key for every run, very deep nesting or every start lost. The time also grows with the number of rows, and a run that never stops has one in every later window, unless a timeout ends it.
+A million events over a year of eight-hour shifts took from 0.1 to about 1 second to total in test/large_totals.stet, with a key for every run, very deep nesting or every start lost. The time also grows with the number of rows, and a run that never stops has one in every later window, unless a timeout ends it. Windows that take no time cost next to nothing.
 
 ## What's proved
 These hold for every log, period and policy, within [the limits below](#where-the-proofs-stop).

@@ -22,23 +22,22 @@ pub data Match<K: Owned> { window: Window, candidates: List<Candidate<K>> }
 // Windows that are still to be searched, and the candidates that may have run in them.
 type Group<K: Owned> { windows: List<Window>, candidates: List<Candidate<K>> }
 
-// Returns a match for each window, in order.
+// Returns a match for each window that takes some time, in order. No key runs in any other.
 internal fn matches<K: Owned>(
   candidates: [Candidate<K>],
   windows: [Period],
   period: Period,
 ) -> List<Match<K>> {
   claim every one in result { one.is_right(candidates, windows, period) }
-  claim every index in 0..windows.size {
-    any one in result { one.window.index == index }
+  claim every index, window in windows {
+    window.from == window.to or any one in result { one.window.index == index }
   }
 
   claim every j, one in result {
     every i in 0..j { result[i].window.index < one.window.index }
   }
 
-  var numbered = List.filled_by(windows.size, index => Window { index, period: windows[index] })
-  proof each_is_numbered_once(numbered)
+  var numbered = worth_searching(windows)
   numbered.sort_by(window => window.period.from)
 
   var found = List<Match<K>>()
@@ -55,7 +54,7 @@ internal fn matches<K: Owned>(
     invariant every index in 0..windows.size {
       found.count(one => one.window.index == index)
           + groups.sum(one => one.windows.count(window => window.index == index))
-        == 1
+        == Int(windows[index].from < windows[index].to)
     }
 
     whole = reach(group.windows) else continue
@@ -74,8 +73,27 @@ internal fn matches<K: Owned>(
   }
 
   found.sort_by(one => one.window.index)
-  proof each_is_found_once(found, windows.size)
+  proof each_is_found_once(found, windows)
   found
+}
+
+fn worth_searching(windows: [Period]) -> List<Window> {
+  claim every window in result { window.is_in(windows) }
+  claim every index, period in windows {
+    result.count(window => window.index == index) == Int(period.from < period.to)
+  }
+
+  var kept = List<Window>()
+  for index, period in windows {
+    invariant every window in kept { window.index < index and window.is_in(windows) }
+    invariant every done in 0..index {
+      kept.count(window => window.index == done) == Int(windows[done].from < windows[done].to)
+    }
+
+    if period.from < period.to { kept.push(Window { index, period }) }
+  }
+
+  kept
 }
 
 // The shortest period that has all of the windows in it, or none if there are none.

@@ -48,16 +48,14 @@ proof fn filter_of_filter<K: Owned>(
   if not all.is_empty() { filter_of_filter(all[..all.size - 1], window, whole, period) }
 }
 
-proof fn each_is_numbered_once(numbered: [Window]) {
-  require every i, window in numbered { window.index == i }
-  claim every index in 0..numbered.size { numbered.count(window => window.index == index) == 1 }
-}
+proof fn each_is_found_once<K: Owned>(found: [Match<K>], windows: [Period]) {
+  require every one in found { one.window.is_in(windows) }
+  require every index, window in windows {
+    found.count(one => one.window.index == index) == Int(window.from < window.to)
+  }
 
-proof fn each_is_found_once<K: Owned>(found: [Match<K>], size: Int) {
-  require every one in found { one.window.index < size }
-  require every index in 0..size { found.count(one => one.window.index == index) == 1 }
-  claim every index in 0..size {
-    any one in found { one.window.index == index }
+  claim every index, window in windows {
+    window.from == window.to or any one in found { one.window.index == index }
   }
 
   claim every j, later in found {

@@ -6,7 +6,7 @@ const key_count = 10_000
 const window_count = 10_000
 const end = 100_000
 
-// Each shape takes a few hundredths of a second. Trying every key in every window takes about five.
+// Each shape takes about a hundredth of a second. Trying every key in every window takes five.
 const time_limit = 1s
 
 data Line { key: Int, second: Int, role: Role }
