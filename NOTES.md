@@ -1,8 +1,7 @@
 # Notes
 
 ## Open questions
-- Is cutting an allowance short what you want, where all of it would break rule 5, 6 or 9? The event still gets its span, which begins as early as those rules let it. The other way to keep them is to list the event as an anomaly, which loses the run.
-- Should a stop that was sent twice, or an event that comes after its run timed out, get an allowance? Today it does, like any event that finds no open span. So "start 10, stop 20, stop 21" is two runs, and a run that outlasts `max_length` gets a second span for its stop.
+None.
 
 ## Rules that must always hold
 1. No event is lost or counted twice: each is used by exactly one span, or listed once as an anomaly.

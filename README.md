@@ -76,6 +76,12 @@ An allowance is a marked guess for a run whose start was lost, so give about the
 - **It may be cut short,** even to nothing. The span never begins before the period does, or before the key's previous span ended, or more than `max_length` or `max_silence` before its first event. Its start is still `:assumed`. With an allowance of 15, "start 10, stop 20, stop 25" gives 10 to 20 and 20 to 25.
 - **It can't tell why no span was open.** A stop that was sent twice, or one that comes after its run timed out, gets a span too, and so counts as another run.
 - **`max_length` counts from the assumed start,** so keep it well above the allowance. Otherwise a span that a pause or a resume shows has little or no time left.
+- **It doesn't know that the key was last seen paused,** and a stray pause or resume opens a span that may stay open.
+
+Three more limits can surprise you:
+- **A doubled pause or resume** may mean that an event was lost, yet it makes no time inferred.
+- **After a lost stop,** `:nest` counts the gaps between later runs as observed, and `:repeat` merges two runs.
+- **A span that timed out isn't still open,** so your choice for `still_open` doesn't apply to it.
 
 NOTES.md has the finer rules.
 
@@ -158,7 +164,7 @@ You can also pair each day's log on its own with one policy, join the pairings w
 
 Two things can make a machine look idle when it wasn't:
 - **Anomalies add nothing.** So a run that `still_open: :anomaly` dropped shows as idle, though spans that stopped inside it still count.
-- **A pairing doesn't record its period.** If you give `total` a longer one than you gave `pair`, the extra time shows as idle, and not as unobserved.
+- **A pairing doesn't record its period.** If you give `total` a longer one than you gave `pair`, the extra time shows as idle, and not as unobserved. A shorter one gives wrong figures too, such as an end in a window that's all unobserved.
 
 A million events over a year of eight-hour shifts took from 0.1 to about 1 second to total in test/large_totals.stet, with a key for every run, very deep nesting or every start lost. The time also grows with the number of rows, and a run that never stops has one in every later window, unless a timeout ends it. Windows that take no time cost next to nothing.
 

@@ -1,4 +1,5 @@
 # Reviews
+Both bugs below have been fixed, and windows that take no time are now fast. The owner settled the other questions by keeping the behavior as it is.
 
 ## 2027-01-07, at ab70c63
 Times are in seconds, and there's one key.
