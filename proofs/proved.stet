@@ -248,8 +248,6 @@ proof fn timing_marks_span(span: Span<Int>, all: [Span<Int>], period: Period, po
   require rules.is_well_timed(span, all, period, policy)
   require every other in all { other.is_within(period) }
   claim is_marked_if_seen(span, all)
-
-  unfold rules.is_well_timed(span, all, period, policy)
 }
 
 // `joined` has all of a day's spans, and any others are before or after its period.

@@ -60,8 +60,6 @@ proof fn each_is_found_once<K: Owned>(found: [Match<K>], windows: [Period]) {
 
   claim every j, later in found {
     every i in 0..j { found[i].window.index != later.window.index }
-  } by {
-    prove found.count(one => one.window.index == later.window.index) == 1
   }
 }
 
