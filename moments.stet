@@ -41,7 +41,8 @@ pub spec fn is_after_last_event<K: Owned>(span: Span<K>, now: Moment) -> Bool {
 }
 
 // `inner` starts after `now`, while `outer` is still open. Spans that were nested by `now` have no
-// later event, or they'd be open and `outer` wouldn't decide.
+// later event, or they'd be open and `outer` wouldn't decide. If `outer` wasn't seen at its end,
+// one that starts there is from a later pairing.
 pub spec fn starts_inside<K: Owned>(inner: Span<K>, outer: Span<K>, now: Moment) -> Bool {
   now < inner.start.at and match outer.end.basis {
     :observed | :restart | :timeout | :assumed => inner.start.at < outer.end.at

@@ -22,6 +22,7 @@ pub fn Pairing.reject(edit self, event: Event, reason: Reason) {
   @anomalies.push(Anomaly { event, reason })
 }
 
+// Joins another pairing to this one, such as the next day's. No spans are merged.
 pub fn Pairing.append(edit self, take other: Pairing<K>) {
   claim identical(@spans, old @spans + old other.spans)
   claim @anomalies == old @anomalies + old other.anomalies

@@ -108,7 +108,8 @@ pub fn pair<T, K: Key + Copy + Owned>(
 }
 
 // Totals each key's time in each window, such as a shift or a day. `period` has to be the one that
-// the log was paired with. The windows may be any periods, in any order.
+// the log was paired with, or for joined pairings, the whole of their periods, which have to follow
+// one another. The windows may be any periods, in any order.
 pub fn total<K: Key + Copy + Owned>(
   paired: Pairing<K>,
   period: Period,
