@@ -8,6 +8,7 @@ must not panic
 
 import ./pairing
 import ./policy
+import ./proofs/maps
 import ./rules
 import ./span { are_in_sequence }
 import ./timeline
@@ -75,6 +76,7 @@ pub fn pair<T, K: Key + Copy + Owned>(
   claim terminates
 
   by_key = group(events, key, time, role)
+  proof maps.keys_are_distinct(by_key)  // Some keys need this, as slow/keys.sh shows.
   var all = Pairing<K> {}
   for name, its_events in by_key {
     invariant every index, item in events {

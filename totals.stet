@@ -1,6 +1,7 @@
 // Each key's totals in the caller's windows.
 
 import ./moments
+import ./proofs/maps
 import ./search { Candidate, Match }
 import ./span { Period, Span }
 import ./timeline { Figures, Timeline, figures_follow_spans }
@@ -53,6 +54,7 @@ fn rows_of<K: Key + Copy + Owned>(
   claim are_by_window(result)
 
   var rows = List<Row<K>>()
+  proof maps.keys_are_distinct(timelines)  // Some keys need this, as slow/keys.sh shows.
   matches = search.matches(candidates_of(timelines), windows, period)
   for done, found in matches {
     invariant are_by_window(rows)
@@ -63,6 +65,14 @@ fn rows_of<K: Key + Copy + Owned>(
     }
 
     proof search.filter_keeps_keys_distinct(candidates_of(timelines), found.window.period, period)
+
+    // Without this step, the search is too long for some keys.
+    prove every one in found.candidates {
+      timelines.get(one.key) is some(timeline)
+        and identical(timeline, one.timeline)
+        and timeline.figures(windows[found.window.index], period).has_time_or_end()
+    }
+
     add_rows(edit rows, found, period)
   }
 
@@ -104,6 +114,7 @@ fn timelines_of<K: Key + Copy + Owned>(spans: [Span<K>]) -> Map<K, Timeline> {
 
   var timelines = Map<K, Timeline>()
   by_key = spans.group_by(span => span.key)
+  proof maps.keys_are_distinct(by_key)  // Some keys need this, as slow/keys.sh shows.
   for key, its_spans in by_key {
     invariant every other: K {
       timelines.has(other) == (by_key.has(other) and not _rest.has(other))
