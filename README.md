@@ -242,6 +242,6 @@ Examples cover these. The dividing of stretches is also checked against each spa
 test/importer.sh releases five programs that import the package, two of which are the examples above, and checks what they print. test/letter_key.sh does the same for the first example, with a Char for its key and a claim of its own.
 
 ## What a release has to prove
-A program with no claims at all has none of the package's to prove. One that has any claim, even one that has nothing to do with spans, proves some 40 or more of the package's again for its own key. That takes about 15 to 40 seconds, and later releases reuse the result from Stet's cache.
+A program with no claims at all has none of the package's to prove. One that has any claim, even one that has nothing to do with spans, proves some 40 or more of the package's again for its own key. That takes from about 15 seconds to a minute, and later releases reuse the result from Stet's cache.
 
 Both an unrelated claim and claims about spans are tried for 23 kinds of key in slow/keys.sh. The gate doesn't run that, so run it after changing a proof.
