@@ -1,7 +1,7 @@
 // A run whose start was lost, and that's given an allowance.
 
 import spans { Figures, Period, Policy }
-import ./helpers { at, outline, pair_lines, pair_log, parse, period, usual }
+import ./helpers { at, figures, outline, pair_lines, pair_log, parse, period, usual }
 
 const allow = Policy { ..usual, orphaned_stop: :allowance(15s) }
 const nest = Policy { ..allow, second_start: :nest }
@@ -112,4 +112,37 @@ test "an allowance may be longer than all of time" {
   policy = Policy { ..usual, orphaned_stop: :allowance(1us * (1 << 60)) }
   expect pair_lines(parse("a stop -5, a stop 40"), ages, policy).spans.map(span => span.start.at)
     == [ages.from, at(-5)]
+}
+
+test "an allowance is active even if the run before it timed out while paused" {
+  log = "a start 0, a pause 10, a stop 60"
+  policy = Policy { ..allow, max_silence: 20s }
+  pairing = pair_log(log, policy)
+  expect outline(pairing) == ["a 0..30(timeout) [0, 1]", "a 45(assumed)..60 [2]"]
+  expect pairing.spans[1].active == [period(45, 60)]
+  expect figures(log, policy) == Figures {
+    active: 25s,
+    inferred_active: 15s,
+    paused: 20s,
+    inferred_paused: 20s,
+    idle: 55s,
+    observed_ends: 1,
+    inferred_ends: 1,
+  }
+}
+
+test "a stray resume opens a span that stays open" {
+  log = "a start 10, a stop 20, a resume 21"
+  pairing = pair_log(log, allow)
+  expect outline(pairing) == ["a 10..20 [0, 1]", "a 20(assumed)..100(period_edge) [2]"]
+  expect pairing.spans[1].paused == [period(20, 21)]
+  expect figures(log, allow) == Figures {
+    active: 89s,
+    inferred_active: 79s,
+    paused: 1s,
+    inferred_paused: 1s,
+    idle: 10s,
+    observed_ends: 1,
+    inferred_ends: 1,
+  }
 }

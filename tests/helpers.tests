@@ -1,6 +1,6 @@
 // A short way to write logs and results. Times are in seconds.
 
-import spans { Boundary, Pairing, Period, Policy, Role, Span }
+import spans { Boundary, Figures, Pairing, Period, Policy, Role, Span }
 
 pub data Line { machine: Text, at: Moment, role: Role }
 
@@ -33,6 +33,12 @@ pub fn pair_lines(lines: [Line], observed: Period, policy: Policy = usual) -> Pa
 // Pairs a log that covers the seconds from 0 to 100.
 pub fn pair_log(log: Str, policy: Policy = usual) -> Pairing<Text> {
   pair_lines(parse(log), period(0, 100), policy)
+}
+
+// The figures of key a in the window from `from` to `to`.
+pub fn figures(log: Str, policy: Policy = usual, from: Int = 0, to: Int = 100) -> Figures {
+  window = period(from, to)
+  spans.total(pair_log(log, policy), period(0, 100), [window]).figures("a", window)
 }
 
 // Gives a line for each span, with the indexes of its events, and then one for each anomaly.

@@ -94,3 +94,9 @@ test "a microsecond decides whether a stop is in time" {
   expect span.end.at == began + limit and span.active_time() == limit
   expect span.end.basis == if late == 0us { :observed } else { :timeout }
 }
+
+test "a span that timed out isn't still open, so it doesn't end at its last event" {
+  policy = Policy { ..usual, still_open: :until_last_event, max_silence: 30s }
+  expect outline(pair_log("a start 10, a pause 20", policy)) == ["a 10..50(timeout) [0, 1]"]
+  expect outline(pair_log("a start 80, a pause 90", policy)) == ["a 80..90(last_event) [0, 1]"]
+}

@@ -1,15 +1,9 @@
 // A key's figures in a window. The log covers the seconds from 0 to 100.
 
 import spans { Figures, Period, Policy }
-import ./helpers { pair_lines, pair_log, parse, period, usual }
+import ./helpers { figures, outline, pair_lines, pair_log, parse, period, usual }
 
 const nest = Policy { ..usual, second_start: :nest }
-
-// The figures of key a in the window from `from` to `to`.
-fn figures(log: Str, policy: Policy = usual, from: Int = 0, to: Int = 100) -> Figures {
-  window = period(from, to)
-  spans.total(pair_log(log, policy), period(0, 100), [window]).figures("a", window)
-}
 
 test "a run is shared between the windows that it crosses" {
   log = "a start 10, a pause 40, a resume 60, a stop 80"
@@ -149,4 +143,20 @@ test "a run and a window can last from the first Moment to the last" {
       inferred_ends: 1,
     },
   ]
+}
+
+test "a doubled pause makes no time inferred" {
+  log = "a start 10, a pause 20, a pause 40, a resume 50, a stop 60"
+  expect outline(pair_log(log)) == ["a 10..60 [0, 1, 3, 4]", "2 already_paused"]
+  expect figures(log) == Figures { active: 20s, paused: 30s, idle: 50s, observed_ends: 1 }
+}
+
+test "after a lost stop, nesting counts the later gaps as observed, and a repeat merges two runs" {
+  log = "a start 10, a start 30, a stop 40, a start 60, a stop 70"
+  expect figures(log, nest)
+    == Figures { active: 90s, inferred_active: 30s, idle: 10s, observed_ends: 2, inferred_ends: 1 }
+
+  repeat = Policy { ..usual, second_start: :repeat }
+  expect outline(pair_log(log, repeat)) == ["a 10..40 [0, 1, 2]", "a 60..70 [3, 4]"]
+  expect figures(log, repeat) == Figures { active: 40s, idle: 60s, observed_ends: 2 }
 }
