@@ -26,28 +26,28 @@ pub spec fn is_innermost<K: Owned>(span: Span<K>, spans: [Span<K>], now: Moment)
 
 // The state of the key, if `span` decides it.
 pub spec fn state_in<K: Owned>(span: Span<K>, spans: [Span<K>], now: Moment) -> State {
-  is_inferred = is_before_first_event(span, now)
-    or (is_after_last_event(span, now)
+  is_inferred = is_before_own_events(span, now)
+    or (is_after_own_events(span, now)
       and not any inner in spans { starts_inside(inner, span, now) })
   if is_paused_at(span.events, now) { :paused(is_inferred) } else { :active(is_inferred) }
 }
 
-pub spec fn is_before_first_event<K: Owned>(span: Span<K>, now: Moment) -> Bool {
+pub spec fn is_before_own_events<K: Owned>(span: Span<K>, now: Moment) -> Bool {
   not span.start.is_observed() and now < span.events[0].at
 }
 
-pub spec fn is_after_last_event<K: Owned>(span: Span<K>, now: Moment) -> Bool {
+pub spec fn is_after_own_events<K: Owned>(span: Span<K>, now: Moment) -> Bool {
   not span.end.is_observed() and span.events[span.events.size - 1].at <= now
 }
 
 // `inner` starts after `now`, while `outer` is still open. Spans that were nested by `now` have no
-// later event, or they'd be open and `outer` wouldn't decide. If `outer` wasn't seen at its end,
-// one that starts there is from a later pairing.
+// later event, or they'd be open and `outer` wouldn't decide. If `outer` ends after its
+// `last_used`, one that starts at that end is from a later pairing.
 pub spec fn starts_inside<K: Owned>(inner: Span<K>, outer: Span<K>, now: Moment) -> Bool {
   now < inner.start.at and match outer.end.basis {
     :observed | :restart | :timeout | :assumed => inner.start.at < outer.end.at
-    :period_edge | :last_event =>
-      inner.start.at < outer.end.at or (inner.start.at == outer.end.at and outer.was_seen_at_end)
+    :period_edge | :last_event => inner.start.at < outer.end.at
+      or (inner.start.at == outer.end.at and outer.is_left_open_at_last_used)
   }
 }
 

@@ -34,7 +34,7 @@ pub fn pair_any_log(log: [Line], period: Period, policy: Policy) -> Pairing<Int>
 
   claim are_tidy(result.spans, log, period)
   claim every span in result.spans { span.depth == 0 or policy.second_start == :nest }
-  claim every span in result.spans { is_marked_if_seen(span, result.spans) }
+  claim every span in result.spans { agrees_with_last_used(span, result.spans) }
 
   pairing = spans.pair(log, line => line.key, line => line.at, line => line.role, period, policy)
   proof spans_are_nested(pairing, policy)
@@ -54,17 +54,17 @@ pub fn pair_any_log(log: [Line], period: Period, policy: Policy) -> Pairing<Int>
     later_spans_are_deeper(pairing, inner.key, its_log, period, policy)
   }
 
-  prove every span in pairing.spans { is_marked_if_seen(span, pairing.spans) } by {
-    timing_marks_span(span, pairing.spans, period, policy)
+  prove every span in pairing.spans { agrees_with_last_used(span, pairing.spans) } by {
+    timing_gives_last_used(span, pairing.spans, period, policy)
   }
 
   pairing
 }
 
-// A span is marked exactly if it never stopped, and a span of its key has an event at its very end.
-// So in one pairing, any start at that moment is nested in it.
-pub spec fn is_marked_if_seen(span: Span<Int>, all: [Span<Int>]) -> Bool {
-  span.was_seen_at_end
+// A span that was left open ends at its `last_used` exactly if a span of its key has an event
+// there. So in one pairing, any start at that moment is nested in it.
+pub spec fn agrees_with_last_used(span: Span<Int>, all: [Span<Int>]) -> Bool {
+  span.is_left_open_at_last_used
     == (span.end.basis is :period_edge | :last_event and any other in all {
       other.key == span.key and rules.has_event_at(other.events, span.end.at)
     })

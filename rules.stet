@@ -149,15 +149,15 @@ pub spec fn has_explained_end<K: Owned>(
     :observed | :restart => true
     :timeout => span.start.at < span.end.at
       and times_out_with_outermost(span, spans)
-      and (has_run_too_long(span, spans, policy) or any heard: Moment {
-        is_last_heard(span.key, spans, heard, span.end.at)
-          and policy.max_silence == span.end.at - heard
+      and (has_run_too_long(span, spans, policy) or any last_used: Moment {
+        is_last_used(span.key, spans, last_used, span.end.at)
+          and policy.max_silence == span.end.at - last_used
       })
-    :period_edge | :last_event => any heard: Moment {
-      is_last_heard(span.key, spans, heard, period.to)
-        and policy.is_running_at(span.start.at, heard, period.to)
-        and span.end.at == if span.end.basis == :last_event { heard } else { period.to }
-        and span.was_seen_at_end == (heard == span.end.at)
+    :period_edge | :last_event => any last_used: Moment {
+      is_last_used(span.key, spans, last_used, period.to)
+        and policy.is_running_at(span.start.at, last_used, period.to)
+        and span.end.at == if span.end.basis == :last_event { last_used } else { period.to }
+        and span.is_left_open_at_last_used == (last_used == span.end.at)
     }
     :assumed => false
   }
@@ -183,19 +183,19 @@ pub spec fn has_run_too_long<K: Owned>(span: Span<K>, spans: [Span<K>], policy: 
   }
 }
 
-// A span of the key used an event at `heard`, and none used a later one up to `until`.
-pub spec fn is_last_heard<K: Owned>(
+// A span of the key used an event at `last_used`, and none used a later one up to `until`.
+pub spec fn is_last_used<K: Owned>(
   key: K,
   spans: [Span<K>],
-  heard: Moment,
+  last_used: Moment,
   until: Moment,
 ) -> Bool {
   (any span in spans {
-    identical(span.key, key) and has_event_at(span.events, heard)
+    identical(span.key, key) and has_event_at(span.events, last_used)
   })
     and every span in spans {
       if identical(span.key, key) {
-        every event in span.events { not (heard < event.at <= until) }
+        every event in span.events { not (last_used < event.at <= until) }
       }
     }
 }
@@ -324,8 +324,8 @@ pub spec fn lasted_to_end<K: Owned>(
   period: Period,
   policy: Policy,
 ) -> Bool {
-  (any heard in log {
-    heard.at <= period.to and policy.is_running_at(dropped.at, heard.at, period.to)
+  (any recent in log {
+    recent.at <= period.to and policy.is_running_at(dropped.at, recent.at, period.to)
   })
     and every span in spans {
       if identical(span.key, key) and policy.second_start != :nest {

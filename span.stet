@@ -44,16 +44,17 @@ pub type Span<K: Owned> {
   pub readonly events: List<Event>,
   // The index of the first of those, which orders spans that start together.
   internal readonly first_index: Size,
-  // It never stopped, but an event at the very moment of its end shows that it lasted until then.
-  // That's one of its own or of a span nested in it, and never one from another pairing.
-  internal readonly was_seen_at_end: Bool,
+  // A span's `last_used` is the time of the latest event that it or a span nested in it used, which
+  // shows that it lasted until then. This says that the log left the span open, and that its end is
+  // at that very time. An event from another pairing never counts.
+  internal readonly is_left_open_at_last_used: Bool,
 }
   claim @start.at <= @end.at
   claim tiles(@active, @paused, @start.at, @end.at)
   claim not @events.is_empty() and all_between(@events, @start.at, @end.at)
   claim is_honest(@start, @events[0], :start)
   claim is_honest(@end, @events[@events.size - 1], :stop)
-  claim not @was_seen_at_end or @end.basis is :period_edge | :last_event
+  claim not @is_left_open_at_last_used or @end.basis is :period_edge | :last_event
   // It's paused from each pause to the next resume, and active for the rest of its time.
   claim every now: Moment {
     covering(@paused, now) == Int(@start.at <= now < @end.at and is_paused_at(@events, now))
@@ -82,22 +83,22 @@ pub fn Span.paused_time(self) -> Duration {
 
 // Its time before this is inferred. Every span has an event, but an index here would be a guard
 // that importers can't prove, so these two also say that a span without any would all be inferred.
-internal fn Span.first_heard(self) -> Moment { @events.first()?.at else @end.at }
+internal fn Span.first_own_event_at(self) -> Moment { @events.first()?.at else @end.at }
 
 // Its time after this is inferred, unless a nested span has a later event.
-internal fn Span.last_heard(self) -> Moment { @events.last()?.at else @start.at }
+internal fn Span.last_own_event_at(self) -> Moment { @events.last()?.at else @start.at }
 
 // Whether an allowance put its start before its first event. If so, it follows any others that
 // start then, since one of its own key may have ended there without taking any time.
 internal fn Span.reaches_back(self) -> Bool {
-  @start.basis == :assumed and @start.at < @first_heard()
+  @start.basis == :assumed and @start.at < @first_own_event_at()
 }
 
 // Whether a later span of its key that starts at `at` is nested in it. Depths can't tell, since the
 // span that the later one was in may have been dropped. Nor can times, at its very end, since the
 // later one may have followed a timeout or a restart, or be from the next day's pairing.
 internal fn Span.takes_in(self, at: Moment) -> Bool {
-  at < @end.at or (at == @end.at and @was_seen_at_end)
+  at < @end.at or (at == @end.at and @is_left_open_at_last_used)
 }
 
 fn total_length(stretches: [Period]) -> Duration {
@@ -206,11 +207,10 @@ internal fn OpenSpan.stopped_by<K: Owned>(
     paused: @paused,
     events: @events + [stop],
     first_index: @first_index,
-    was_seen_at_end: false,
+    is_left_open_at_last_used: false,
   }
 }
 
-// `last_used` is the time of the latest event that it or a span nested in it has used.
 internal fn OpenSpan.ended<K: Owned>(
   take self,
   take key: K,
@@ -230,7 +230,7 @@ internal fn OpenSpan.ended<K: Owned>(
     paused: @paused,
     events: @events,
     first_index: @first_index,
-    was_seen_at_end: end.basis is :period_edge | :last_event and last_used == end.at,
+    is_left_open_at_last_used: end.basis is :period_edge | :last_event and last_used == end.at,
   }
 }
 

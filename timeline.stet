@@ -83,11 +83,11 @@ internal fn Timeline.of<K: Owned>(spans: [Span<K>]) -> Timeline {
       proof last_open_decides(open, spans, index + 1, from)
       innermost = spans[position]
       if spans.get(index + 1) is some(next) and innermost.takes_in(next.start.at) {
-        timeline.add(innermost, from, next.start.at, heard: next.start.at)
+        timeline.add(innermost, from, next.start.at, last_used: next.start.at)
         break
       }
 
-      timeline.add(innermost, from, innermost.end.at, heard: innermost.last_heard())
+      timeline.add(innermost, from, innermost.end.at, last_used: innermost.last_own_event_at())
       from = max(from, innermost.end.at)
       _ = open.pop()
     }
@@ -112,13 +112,14 @@ fn ends_of<K: Owned>(spans: [Span<K>], is_observed: Bool) -> List<Moment> {
   ends
 }
 
-// Lets a span decide the time between `from` and `to`. The log shows that it lasted until `heard`.
-fn Timeline.add<K: Owned>(edit self, span: Span<K>, from: Moment, to: Moment, heard: Moment) {
+// Lets a span decide the time between `from` and `to`. The log shows that it lasted until
+// `last_used`, which needn't look past the first event at or after `to`.
+fn Timeline.add<K: Owned>(edit self, span: Span<K>, from: Moment, to: Moment, last_used: Moment) {
   proved require every now: Moment { now < from or @state_at(now) == :idle }
   claim every now: Moment {
     @state_at(now)
       == if from <= now < to and is_open_at(span, now) {
-        state_given(span, heard, now)
+        state_given(span, last_used, now)
       } else {
         (old self).state_at(now)
       }
@@ -126,24 +127,31 @@ fn Timeline.add<K: Owned>(edit self, span: Span<K>, from: Moment, to: Moment, he
 
   claim @observed_ends == old @observed_ends and @inferred_ends == old @inferred_ends
 
-  @active.add(span.active, from, to, span.first_heard(), heard)
-  @paused.add(span.paused, from, to, span.first_heard(), heard)
+  @active.add(span.active, from, to, span.first_own_event_at(), last_used)
+  @paused.add(span.paused, from, to, span.first_own_event_at(), last_used)
 }
 
-// Whatever is before `first` or after `last` is inferred. That's nothing at a start or an end that
-// was observed, since it has an event of its own.
-fn Time.add(edit self, stretches: [Period], from: Moment, to: Moment, first: Moment, last: Moment) {
+// Whatever is before `first_used` or after `last_used` is inferred. That's nothing at a start or an
+// end that was observed, since it has an event of its own.
+fn Time.add(
+  edit self,
+  stretches: [Period],
+  from: Moment,
+  to: Moment,
+  first_used: Moment,
+  last_used: Moment,
+) {
   proved require are_ordered(stretches) and @all.ends_by(from)
   claim every now: Moment {
     is_added = from <= now < to and covering(stretches, now) > 0
     @all.has(now) == ((old self).all.has(now) or is_added)
       and @inferred.has(now)
-        == ((old self).inferred.has(now) or (is_added and not (first <= now < last)))
+        == ((old self).inferred.has(now) or (is_added and not (first_used <= now < last_used)))
   }
 
   @all.add(stretches, from, to)
-  @inferred.add(stretches, from, min(to, first))
-  @inferred.add(stretches, max(from, max(first, last)), to)
+  @inferred.add(stretches, from, min(to, first_used))
+  @inferred.add(stretches, max(from, max(first_used, last_used)), to)
 }
 
 // `period` is the time that the log covers.
@@ -153,16 +161,16 @@ internal fn Timeline.figures(self, window: Period, period: Period) -> Figures {
 
   // This is the part of the window that's in the period. It takes no time if there's none.
   from = max(window.from, period.from)
-  seen = Period { from, to: max(from, min(window.to, period.to)) }
-  proof totals_are_bounded(self, seen.from, seen.to)
-  (active, paused) = (@active.all.time_in(seen), @paused.all.time_in(seen))
+  in_period = Period { from, to: max(from, min(window.to, period.to)) }
+  proof totals_are_bounded(self, in_period.from, in_period.to)
+  (active, paused) = (@active.all.time_in(in_period), @paused.all.time_in(in_period))
   Figures {
     active,
     paused,
-    idle: seen.length() - active - paused,
-    unobserved: window.length() - seen.length(),
-    inferred_active: @active.inferred.time_in(seen),
-    inferred_paused: @paused.inferred.time_in(seen),
+    idle: in_period.length() - active - paused,
+    unobserved: window.length() - in_period.length(),
+    inferred_active: @active.inferred.time_in(in_period),
+    inferred_paused: @paused.inferred.time_in(in_period),
     observed_ends: ends_in(@observed_ends, window, period),
     inferred_ends: ends_in(@inferred_ends, window, period),
   }
@@ -238,11 +246,11 @@ pub spec fn Figures.follow<K: Owned>(
   window: Period,
   period: Period,
 ) -> Bool {
-  seen = max(0s, min(window.to, period.to) - max(window.from, period.from))
-  @unobserved == window.length() - seen
+  in_period = max(0s, min(window.to, period.to) - max(window.from, period.from))
+  @unobserved == window.length() - in_period
     and @observed_ends == count_ends(spans, true, window, period)
     and @inferred_ends == count_ends(spans, false, window, period)
-    and (window.length() != 1us or seen == 0s or any state: State {
+    and (window.length() != 1us or in_period == 0s or any state: State {
       is_state_at(state, spans, window.from) and @is_one_moment_of(state)
     })
 }

@@ -244,10 +244,10 @@ proof fn observed_end_has_stop(
   }
 }
 
-proof fn timing_marks_span(span: Span<Int>, all: [Span<Int>], period: Period, policy: Policy) {
+proof fn timing_gives_last_used(span: Span<Int>, all: [Span<Int>], period: Period, policy: Policy) {
   require rules.is_well_timed(span, all, period, policy)
   require every other in all { other.is_within(period) }
-  claim is_marked_if_seen(span, all)
+  claim agrees_with_last_used(span, all)
 }
 
 // `joined` has all of a day's spans, and any others are before or after its period.
@@ -273,7 +273,7 @@ proof fn joining_keeps_time(
   together: Figures,
   window: Period,
 ) {
-  require are_tidy(day, log, period) and every span in day { is_marked_if_seen(span, day) }
+  require are_tidy(day, log, period) and every span in day { agrees_with_last_used(span, day) }
   require adds_only_outside(day, joined, period) and window.length() == 1us
   require whole.from <= period.from <= window.from and window.to <= period.to <= whole.to
   require alone.follow(spans_of(day, key), window, period)
@@ -282,7 +282,7 @@ proof fn joining_keeps_time(
 
   spec own = spans_of(day, key)
   key_is_tidy(day, log, period, key)
-  prove every span in own { is_marked_if_seen(span, own) }
+  prove every span in own { agrees_with_last_used(span, own) }
   prove adds_only_outside(own, spans_of(joined, key), period)
   joining_keeps_state(own, spans_of(joined, key), period, key, window.from)
 }
@@ -299,7 +299,7 @@ proof fn joining_keeps_state(
     span.key == key
       and span.is_within(period)
       and are_in_sequence(span.events)
-      and is_marked_if_seen(span, own)
+      and agrees_with_last_used(span, own)
   }
 
   require adds_only_outside(own, joined, period) and period.from <= now < period.to
@@ -315,17 +315,17 @@ proof fn joining_keeps_state(
       is_innermost(span, joined, now) and state_in(span, joined, now) == state_in(span, own, now)
     }
   } by {
-    marked_span_is_shown(span, own, key, now)
+    last_used_is_in_own_day(span, own, key, now)
   }
 }
 
 // What showed that a span lasted is in its own day, so a later day's span has nothing to add.
-proof fn marked_span_is_shown(span: Span<Int>, own: [Span<Int>], key: Int, now: Moment) {
+proof fn last_used_is_in_own_day(span: Span<Int>, own: [Span<Int>], key: Int, now: Moment) {
   require are_deeper_if_later(own)
     and every other in own { other.key == key and are_in_sequence(other.events) }
   require any kept in own { identical(kept, span) }
-  require is_innermost(span, own, now) and is_marked_if_seen(span, own)
-  claim if span.was_seen_at_end and moments.is_after_last_event(span, now) {
+  require is_innermost(span, own, now) and agrees_with_last_used(span, own)
+  claim if span.is_left_open_at_last_used and moments.is_after_own_events(span, now) {
     any inner in own { moments.starts_inside(inner, span, now) }
   }
 }

@@ -38,9 +38,9 @@ pub proof fn timing_is_kept<K: Owned>(
   if span.end.basis is :period_edge | :last_event
       or (span.end.basis == :timeout and not has_run_too_long(span, before, policy)) {
     until = if span.end.basis == :timeout { span.end.at } else { period.to }
-    prove every heard: Moment {
-      if is_last_heard(span.key, before, heard, until) {
-        is_last_heard(span.key, after, heard, until)
+    prove every last_used: Moment {
+      if is_last_used(span.key, before, last_used, until) {
+        is_last_used(span.key, after, last_used, until)
       }
     }
   }

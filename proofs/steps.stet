@@ -253,7 +253,8 @@ spec fn Track.is_ended_as(self, span: Span<K>, end: Boundary) -> Bool {
     and span.start == @open[span.depth].start
     and span.events == @open[span.depth].events
     and span.end == end
-    and (end.basis is :restart | :timeout or span.was_seen_at_end == (@last_used == end.at))
+    and (end.basis is :restart | :timeout
+      or span.is_left_open_at_last_used == (@last_used == end.at))
 }
 
 // The log and the policy give a reason for the open spans to end here.
@@ -309,8 +310,8 @@ proof fn ending_keeps_sound<K: Key + Copy + Owned>(
     }
 
     if not before.open.is_empty() {
-      ending_keeps_last_heard(before, after, end, end.at)
-      ending_keeps_last_heard(before, after, end, after.period.to)
+      ending_keeps_last_used(before, after, end, end.at)
+      ending_keeps_last_used(before, after, end, after.period.to)
     }
 
     prove every span in after.done.spans {
@@ -385,7 +386,7 @@ spec fn Track.has_recent_event(self, now: Moment) -> Bool {
     or any span in @done.spans { rules.has_recent_event(span.events, now, @policy) }
 }
 
-proof fn ending_keeps_last_heard<K: Key + Copy + Owned>(
+proof fn ending_keeps_last_used<K: Key + Copy + Owned>(
   before: Track<K>,
   after: Track<K>,
   end: Boundary,
@@ -393,7 +394,7 @@ proof fn ending_keeps_last_heard<K: Key + Copy + Owned>(
 ) {
   require after.open.is_empty() and after.has_ended_spans(before, end)
   require not before.open.is_empty() and before.knows_last_used()
-  claim rules.is_last_heard(after.key, after.done.spans, before.last_used, until)
+  claim rules.is_last_used(after.key, after.done.spans, before.last_used, until)
 }
 
 proof fn ending_keeps_rejection<K: Key + Copy + Owned>(

@@ -12,8 +12,8 @@ spec fn has_open_spans<K: Owned>(open: [Size], spans: [Span<K>], count: Int, fro
     }
 }
 
-spec fn state_given<K: Owned>(span: Span<K>, heard: Moment, now: Moment) -> State {
-  is_inferred = not (span.events[0].at <= now < heard)
+spec fn state_given<K: Owned>(span: Span<K>, last_used: Moment, now: Moment) -> State {
+  is_inferred = not (span.events[0].at <= now < last_used)
   if is_paused_at(span.events, now) { :paused(is_inferred) } else { :active(is_inferred) }
 }
 
@@ -28,15 +28,15 @@ proof fn last_open_decides<K: Owned>(open: [Size], spans: [Span<K>], count: Int,
 
   spec position = open[open.size - 1]
   spec span = spans[position]
-  spec heard = if count < spans.size and span.takes_in(spans[count].start.at) {
+  spec last_used = if count < spans.size and span.takes_in(spans[count].start.at) {
     spans[count].start.at
   } else {
-    span.last_heard()
+    span.last_own_event_at()
   }
 
   claim every now: Moment {
     if from <= now < span.end.at and is_before_rest(spans, count, now) {
-      state_by_order(spans, now) == state_given(span, heard, now)
+      state_by_order(spans, now) == state_given(span, last_used, now)
     }
   }
 }

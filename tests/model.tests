@@ -21,11 +21,11 @@ type Running { run: Run, is_paused: Bool = false }
 type Machine {
   name: Text,
   watched_from: Int,
-  heard: Int,
+  last_used: Int,
   running: List<Running> = [],
   outcome: Outcome = Outcome {},
   // For each run's first line, when the machine last used a line while that run was going.
-  heard_during: Map<Int, Int> = Map(),
+  last_used_during: Map<Int, Int> = Map(),
 }
 
 pub fn pair(log: [Line], from: Int, to: Int, policy: Policy) -> Outcome {
@@ -83,7 +83,7 @@ fn Machine.total(self, log: [Line], from: Int, to: Int, opens: Int, closes: Int)
       figures.unobserved += 1s
     } else if going.max_by(run => run.depth) is some(run) {
       is_inferred = (run.start.1 != :observed and now < log[run.lines[0]].at.seconds())
-        or (run.end?.1 != :observed and now >= @heard_during[run.lines[0]])
+        or (run.end?.1 != :observed and now >= @last_used_during[run.lines[0]])
       if run.active_seconds.has(now) {
         figures.active += 1s
         if is_inferred { figures.inferred_active += 1s }
@@ -107,7 +107,7 @@ fn Machine.total(self, log: [Line], from: Int, to: Int, opens: Int, closes: Int)
 }
 
 fn watch(name: Str, log: [Line], from: Int, to: Int, policy: Policy) -> Machine {
-  var machine = Machine { name, watched_from: from, heard: from }
+  var machine = Machine { name, watched_from: from, last_used: from }
   seen = log.filter(line => line.machine == name and from <= line.at.seconds() <= to)
   if policy.orphaned_stop == :from_period_start
       and seen.min_by(line => line.at) is some(first)
@@ -121,7 +121,8 @@ fn watch(name: Str, log: [Line], from: Int, to: Int, policy: Policy) -> Machine 
       if line.machine == name and line.at.seconds() == now { machine.hear(index, line, policy) }
     }
 
-    if machine.has_run_too_long(now, policy) or has_lasted(machine.heard, now, policy.max_silence) {
+    if machine.has_run_too_long(now, policy)
+        or has_lasted(machine.last_used, now, policy.max_silence) {
       machine.end_all(now, :timeout)
     }
 
@@ -137,13 +138,13 @@ fn watch(name: Str, log: [Line], from: Int, to: Int, policy: Policy) -> Machine 
 
   match policy.still_open {
     :until_period_end => machine.end_all(to, :period_edge)
-    :until_last_event => machine.end_all(machine.heard, :last_event)
+    :until_last_event => machine.end_all(machine.last_used, :last_event)
     :anomaly => for open in machine.running {
       for index in open.run.lines { machine.outcome.anomalies.push((index, :never_stopped)) }
     }
   }
 
-  // A presumed run that timed out before anything was heard of it never existed.
+  // A presumed run that timed out before it used any line never existed.
   machine.outcome.runs.retain(run => not run.lines.is_empty())
   machine
 }
@@ -183,8 +184,8 @@ fn Machine.hear(edit self, index: Int, line: Line, policy: Policy) {
   }
 
   open.run.lines.push(index)
-  @heard = now
-  for going in @running { @heard_during[going.run.lines[0]] = now }
+  @last_used = now
+  for going in @running { @last_used_during[going.run.lines[0]] = now }
   if line.role == :stop { @end_innermost(now, :observed) }
 }
 
