@@ -304,7 +304,7 @@ pub fn total_joined(
   alone = spans.total(day, period, []).figures(key, window)
   together = spans.total(joined, whole, []).figures(key, window)
   prove adds_only_outside(day.spans, joined.spans, period)
-  proof joining_keeps_time(
+  proof joined_day_keeps_time(
     day.spans, joined.spans, log, period, whole, key, alone, together, window,
   )
   (alone, together)

@@ -159,7 +159,7 @@ internal fn OpenSpan.started_by(event: Event) -> OpenSpan {
 }
 
 // A span whose start isn't in the log. It has yet to use `first`, the event that shows it.
-internal fn OpenSpan.presumed(start: Boundary, first: Event) -> OpenSpan {
+internal fn OpenSpan.with_lost_start(start: Boundary, first: Event) -> OpenSpan {
   proved require not start.is_observed()
 
   OpenSpan {

@@ -99,7 +99,7 @@ pub fn pair<T, K: Key + Copy + Owned>(
     invariant rules.overlap_only_by_nesting(all.spans, policy)
 
     paired = track.pair_key(name, its_events, period, policy)
-    proof rules.joining_keeps_timing(all.spans, paired.spans, period, policy)
+    proof rules.other_keys_keep_timing(all.spans, paired.spans, period, policy)
     all.append(paired)
   }
 

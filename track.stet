@@ -143,10 +143,10 @@ fn Track.stop(edit self, event: Event) {
 }
 
 // Takes out the span that a pause, a resume or a stop is about. That's the innermost open span, or
-// one that the policy presumes to have begun without a start.
+// a new one whose start was lost, if the policy presumes or assumes a start for it.
 fn Track.take_span_for(edit self, event: Event) -> OpenSpan? {
   if @open.pop() is some(span) { return span }
-  OpenSpan.presumed(try @lost_start(event.at), event)
+  OpenSpan.with_lost_start(try @lost_start(event.at), event)
 }
 
 // Where the policy begins a span for an event at `now` that found none open, if it does.

@@ -262,7 +262,7 @@ spec fn adds_only_outside(day: [Span<Int>], joined: [Span<Int>], period: Period)
     }
 }
 
-proof fn joining_keeps_time(
+proof fn joined_day_keeps_time(
   day: [Span<Int>],
   joined: [Span<Int>],
   log: [Line],
@@ -284,10 +284,10 @@ proof fn joining_keeps_time(
   key_is_tidy(day, log, period, key)
   prove every span in own { agrees_with_last_used(span, own) }
   prove adds_only_outside(own, spans_of(joined, key), period)
-  joining_keeps_state(own, spans_of(joined, key), period, key, window.from)
+  joined_day_keeps_state(own, spans_of(joined, key), period, key, window.from)
 }
 
-proof fn joining_keeps_state(
+proof fn joined_day_keeps_state(
   own: [Span<Int>],
   joined: [Span<Int>],
   period: Period,

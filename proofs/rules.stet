@@ -50,7 +50,7 @@ pub spec fn are_well_timed<K: Owned>(spans: [Span<K>], period: Period, policy: P
   every span in spans { is_well_timed(span, spans, period, policy) }
 }
 
-pub proof fn joining_keeps_timing<K: Owned>(
+pub proof fn other_keys_keep_timing<K: Owned>(
   a: [Span<K>],
   b: [Span<K>],
   period: Period,

@@ -131,8 +131,8 @@ proof fn extending_keeps_sound<K: Key + Copy + Owned>(
   }
 }
 
-// A span that's finished stays well timed when later ones join it. If one begins at the very moment
-// of its timeout, then the outermost span ran too long, and no later event can change that.
+// A finished span stays well timed when later ones are added. If one begins at the very moment of
+// its timeout, then the outermost span ran too long, and no later event can change that.
 proof fn later_spans_keep_timing<K: Owned>(
   span: Span<K>,
   before: [Span<K>],
@@ -157,7 +157,7 @@ proof fn later_spans_keep_timing<K: Owned>(
   prove rules.adds_only_later(span, before, after, policy)
 }
 
-// The event has stopped the innermost span, or one that was presumed.
+// The event has stopped the innermost span, or a new one whose start was lost.
 spec fn Track.has_stopped(self, before: Track<K>, taken: Event) -> Bool {
   identical(self, Track { ..before, open: @open, done: @done, last_used: taken.at })
     and before.is_in_time(taken.at)
