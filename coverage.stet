@@ -1,6 +1,6 @@
 // A set of moments, which can quickly say how much of any window it covers.
 
-import ./span { Period, covering }
+import ./period { Period, covering }
 
 // `earlier` is the length of all the parts before this one.
 data Part { from: Moment, to: Moment, earlier: Duration }

@@ -1,8 +1,10 @@
 // What a key's spans say about each moment. The claims on `total` are written in these terms, and
 // none of this is compiled. `spans` is always the spans of one key.
 
+import ./event { is_paused_at }
+import ./period { Period }
 import ./rules { is_nested }
-import ./span { Period, Span, is_paused_at }
+import ./span { Span }
 
 // What a key was doing. The Bool says whether that's inferred.
 pub spec type State = idle | active(Bool) | paused(Bool)

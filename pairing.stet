@@ -1,7 +1,9 @@
 // What pairing returns: the spans, and the events that fit in none of them.
 
+import ./event { Event }
+import ./period { Period }
 import ./policy { Policy }
-import ./span { Event, Period, Span }
+import ./span { Span }
 
 // Why an event fits nowhere.
 pub type Reason =

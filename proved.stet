@@ -4,9 +4,10 @@
 // fields, which may hold anything, so they stand for any key, time and role.
 part proofs/proved
 
+import ./event { are_in_sequence }
 import ./moments { State, is_innermost, is_open_at, is_state_at, state_in }
+import ./period { covering }
 import ./rules
-import ./span { are_in_sequence, covering }
 import ./spans { Event, Figures, Pairing, Period, Policy, Role, Span, Totals }
 import ./totals { spans_of }
 

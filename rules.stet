@@ -3,9 +3,12 @@
 
 part proofs/rules
 
+import ./boundary { Boundary }
+import ./event { Event, are_in_sequence }
 import ./pairing { Anomaly, Pairing }
+import ./period { Period }
 import ./policy { Policy }
-import ./span { Boundary, Event, OpenSpan, Period, Span, are_in_sequence }
+import ./span { OpenSpan, Span }
 
 // A key's spans overlap only if nesting was asked for, and then the deeper lies within the other.
 pub spec fn overlap_only_by_nesting<K: Owned>(spans: [Span<K>], policy: Policy) -> Bool {

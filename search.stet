@@ -6,7 +6,7 @@
 
 part proofs/search
 
-import ./span { Period }
+import ./period { Period }
 import ./timeline { Timeline, wider_window_shows_run }
 
 // A window, and its position in the caller's list. It takes some time, so a key that runs all

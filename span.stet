@@ -1,34 +1,8 @@
 // A finished span and its parts, and the open span that becomes one.
 
-// A stretch of time.
-pub data Period { from: Moment, to: Moment } where from <= to
-
-// For times that come from outside. Returns none if `to` is before `from`.
-pub fn Period.between(from: Moment, to: Moment) -> Period? {
-  if from <= to { Period { from, to } } else { none }
-}
-
-pub fn Period.length(self) -> Duration { @to - @from }
-
-// What an event says that its key did.
-pub type Role = start | pause | resume | stop
-
-// One of the caller's events. `index` is its position in the list that they passed.
-pub data Event { index: Size, at: Moment, role: Role }
-
-// How the time of a span's start or end is known. All but the first are inferred.
-pub type Basis =
-  | observed     // The log has the start or the stop.
-  | restart      // The key started again, with no stop before that.
-  | timeout      // One of the policy's timeouts ran out.
-  | period_edge  // The span was open at the edge of the period that was observed.
-  | last_event   // The span never stopped, and this is the last that was seen of its key.
-  | assumed      // The log has no start, so the span was given the policy's allowance.
-
-// The start or the end of a span.
-pub data Boundary { at: Moment, basis: Basis }
-
-pub fn Boundary.is_observed(self) -> Bool { @basis == :observed }
+import ./boundary { Boundary, is_honest }
+import ./event { Event, all_between, is_paused_at }
+import ./period { Period, are_in_order, covering, tiles, total_length, total_micros }
 
 // One run of a key, from its start to its end.
 pub type Span<K: Owned> {
@@ -99,15 +73,6 @@ internal fn Span.reaches_back(self) -> Bool {
 // later one may have followed a timeout or a restart, or be from the next day's pairing.
 internal fn Span.takes_in(self, at: Moment) -> Bool {
   at < @end.at or (at == @end.at and @is_left_open_at_last_used)
-}
-
-fn total_length(stretches: [Period]) -> Duration {
-  claim if total_micros(stretches) <= 1 << 60 { result.micros() == total_micros(stretches) }
-
-  var total = 0s
-  for stretch in stretches { total += stretch.length() }
-
-  total
 }
 
 // A span whose end isn't known yet.
@@ -244,19 +209,6 @@ fn OpenSpan.finish_stretch(edit self, at: Moment) {
   }
 }
 
-// The claims are written in terms of these definitions, which are never compiled.
-
-// The order in which a key's events are taken: by time, and then as they were given.
-pub spec fn Event.precedes(self, other: Event) -> Bool {
-  @at < other.at or (@at == other.at and @index < other.index)
-}
-
-pub spec fn are_in_sequence(events: [Event]) -> Bool {
-  every j, event in events {
-    every i in 0..j { events[i].precedes(event) }
-  }
-}
-
 pub spec fn Span.is_within(self, period: Period) -> Bool {
   period.from <= @start.at and @end.at <= period.to
 }
@@ -264,54 +216,4 @@ pub spec fn Span.is_within(self, period: Period) -> Bool {
 // Nothing that the span has recorded is later than `now`.
 pub spec fn OpenSpan.is_up_to(self, now: Moment) -> Bool {
   @since <= now and every event in @events { event.at <= now }
-}
-
-pub spec fn total_micros(stretches: [Period]) -> Int {
-  claim result >= 0
-
-  stretches.sum(stretch => stretch.to.micros() - stretch.from.micros())
-}
-
-// The stretches add up to the time between `from` and `to`. Each moment of that is in exactly one
-// of them, and no other moment is in any.
-pub spec fn tiles(active: [Period], paused: [Period], from: Moment, to: Moment) -> Bool {
-  total_micros(active) + total_micros(paused) == to.micros() - from.micros() and every now: Moment {
-    covering(active, now) + covering(paused, now) == Int(from <= now < to)
-  }
-}
-
-pub spec fn covering(stretches: [Period], now: Moment) -> Int {
-  stretches.count(stretch => stretch.from <= now < stretch.to)
-}
-
-// The latest pause or resume by `now` decides. Until there's one, a span is active, unless the
-// first that's seen of it is a resume.
-pub spec fn is_paused_at(events: [Event], now: Moment) -> Bool {
-  if events.last_where(event => event.at <= now and event.role is :pause | :resume)
-      is some(latest) {
-    latest.role == :pause
-  } else {
-    events.first()?.role == :resume
-  }
-}
-
-// None is empty, and each ends by the time that the next begins. The last ends by `to`.
-pub spec fn are_in_order(stretches: [Period], to: Moment) -> Bool {
-  every j, stretch in stretches {
-    stretch.from < stretch.to <= to and every i in 0..j { stretches[i].to <= stretch.from }
-  }
-}
-
-pub spec fn all_between(events: [Event], from: Moment, to: Moment) -> Bool {
-  every event in events { from <= event.at <= to }
-}
-
-// A boundary is marked as observed exactly if the span's event at that end has the role for it, and
-// then it has that event's time.
-pub spec fn is_honest(boundary: Boundary, event: Event, role: Role) -> Bool {
-  if boundary.basis == :observed {
-    event.role == role and event.at == boundary.at
-  } else {
-    event.role != role
-  }
 }

@@ -6,20 +6,23 @@ pub module
 // the release of a program that imports this package, as test/importer.sh would show.
 must not panic
 
+import ./boundary
+import ./event { are_in_sequence }
 import ./pairing
+import ./period
 import ./policy
 import ./proofs/maps
 import ./rules
-import ./span { are_in_sequence }
+import ./span
 import ./timeline
 import ./totals
 import ./track
 
-pub type Period = span.Period
-pub type Role = span.Role
-pub type Event = span.Event
-pub type Basis = span.Basis
-pub type Boundary = span.Boundary
+pub type Period = period.Period
+pub type Role = event.Role
+pub type Event = event.Event
+pub type Basis = boundary.Basis
+pub type Boundary = boundary.Boundary
 pub type Span<K: Owned> = span.Span<K>
 pub type Policy = policy.Policy
 pub type SecondStart = policy.SecondStart

@@ -3,10 +3,12 @@
 part proofs/timeline
 
 import ./coverage { Coverage, are_ordered, counts_each_moment }
+import ./event { is_paused_at }
 import ./moments {
   State, are_by_start, count_ends, counts_for, is_open_at, is_state_at, state_by_order,
 }
-import ./span { Period, Span, covering, is_paused_at }
+import ./period { Period, covering }
+import ./span { Span }
 
 // A key's totals in a window. The first four add up to the window's length.
 pub data Figures {

@@ -1,9 +1,10 @@
 // Each key's totals in the caller's windows.
 
 import ./moments
+import ./period { Period }
 import ./proofs/maps
 import ./search { Candidate, Match }
-import ./span { Period, Span }
+import ./span { Span }
 import ./timeline { Figures, Timeline, figures_follow_spans }
 
 // One key's totals in one window. `window` is a position in the caller's list of windows.

@@ -2,10 +2,13 @@
 
 part proofs/track, proofs/steps
 
+import ./boundary { Boundary }
+import ./event { Event, are_in_sequence }
 import ./pairing { Anomaly, Pairing }
+import ./period { Period }
 import ./policy { Policy }
 import ./rules
-import ./span { Boundary, Event, OpenSpan, Period, Span, are_in_sequence }
+import ./span { OpenSpan, Span }
 
 type Track<K: Key + Copy + Owned> {
   key: K,
