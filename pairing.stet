@@ -42,8 +42,14 @@ pub fn Pairing.sort(edit self) {
   claim every event: Event { @uses(event) == (old self).uses(event) }
   claim @is_sorted()
 
-  @spans.sort_by(span => (span.start.at, span.reaches_back(), span.first_index))
+  @spans.sort_by(span => (span.start.at, reaches_back(span), span.first_index))
   @anomalies.sort_by_int(anomaly => anomaly.event.index)
+}
+
+// Whether an allowance put a span's start before its first event. If so, it follows any others that
+// start then, since one of its own key may have ended there without taking any time.
+fn reaches_back<K: Owned>(span: Span<K>) -> Bool {
+  span.start.basis == :assumed and span.start.at < span.first_own_event_at()
 }
 
 // How many times an event appears, in the spans and the anomalies together.

@@ -84,7 +84,7 @@ internal fn Timeline.of<K: Owned>(spans: [Span<K>]) -> Timeline {
 
       proof last_open_decides(open, spans, index + 1, from)
       innermost = spans[position]
-      if spans.get(index + 1) is some(next) and innermost.takes_in(next.start.at) {
+      if spans.get(index + 1) is some(next) and takes_in(innermost, next.start.at) {
         timeline.add(innermost, from, next.start.at, last_used: next.start.at)
         break
       }
@@ -98,6 +98,13 @@ internal fn Timeline.of<K: Owned>(spans: [Span<K>]) -> Timeline {
   }
 
   timeline
+}
+
+// Whether a later span of its key that starts at `at` is nested in `outer`. Depths can't tell,
+// since the span that the later one was in may have been dropped. Nor can times, at its very end,
+// since the later one may have followed a timeout or a restart, or be from the next day's pairing.
+fn takes_in<K: Owned>(outer: Span<K>, at: Moment) -> Bool {
+  at < outer.end.at or (at == outer.end.at and outer.is_left_open_at_last_used)
 }
 
 fn ends_of<K: Owned>(spans: [Span<K>], is_observed: Bool) -> List<Moment> {

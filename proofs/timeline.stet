@@ -28,7 +28,7 @@ proof fn last_open_decides<K: Owned>(open: [Size], spans: [Span<K>], count: Int,
 
   spec position = open[open.size - 1]
   spec span = spans[position]
-  spec last_used = if count < spans.size and span.takes_in(spans[count].start.at) {
+  spec last_used = if count < spans.size and takes_in(span, spans[count].start.at) {
     spans[count].start.at
   } else {
     span.last_own_event_at()
