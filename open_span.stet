@@ -8,6 +8,7 @@ part of span
 pub type OpenSpan {
   pub readonly start: Boundary,
   pub readonly events: List<Event>,
+  // This is kept for the Span, since `events[0]` would be a guard that importers can't prove.
   first_index: Size,
   // The finished stretches, which reach up to `since`. The current one began there.
   active: List<Period> = [],
@@ -87,29 +88,25 @@ internal fn OpenSpan.stopped_by<K: Owned>(
   proved require stop.role == :stop and @is_up_to(stop.at)
   proved require not (@events.is_empty() and @is_paused)
 
-  @finish_stretch(stop.at)
-  end = Boundary { at: stop.at, basis: :observed }
-  Span {
-    key,
-    start: @start,
-    end,
-    depth,
-    active: @active,
-    paused: @paused,
-    events: @events + [stop],
-    first_index: @first_index,
-    is_left_open_at_last_used: false,
-  }
+  @ended(key, depth, Boundary { at: stop.at, basis: :observed }, last_used: stop.at, stop: stop)
 }
 
-internal fn OpenSpan.ended<K: Owned>(
+// An end that was observed has a `stop`, and one that was inferred has none. Without `inline`,
+// pairing is up to a tenth slower.
+internal inline fn OpenSpan.ended<K: Owned>(
   take self,
   take key: K,
   depth: Size,
   end: Boundary,
   last_used: Moment,
+  stop: Event? = none,
 ) -> Span<K> {
-  proved require not end.is_observed() and not @events.is_empty() and @is_up_to(end.at)
+  proved require @is_up_to(end.at) and end.is_observed() == (stop is not none)
+  proved require if stop is some(event) {
+    event.role == :stop and event.at == end.at and not (@events.is_empty() and @is_paused)
+  } else {
+    not @events.is_empty()
+  }
 
   @finish_stretch(end.at)
   Span {
@@ -119,7 +116,7 @@ internal fn OpenSpan.ended<K: Owned>(
     depth,
     active: @active,
     paused: @paused,
-    events: @events,
+    events: if stop is some(event) { @events + [event] } else { @events },
     first_index: @first_index,
     is_left_open_at_last_used: end.basis is :period_edge | :last_event and last_used == end.at,
   }

@@ -18,7 +18,8 @@ pub type Span<K: Owned> {
   pub readonly paused: List<Period>,
   // The events that it used, in order of time.
   pub readonly events: List<Event>,
-  // The index of the first of those, which orders spans that start together.
+  // The index of the first of those, which orders spans that start together. It's repeated here
+  // since the sort is slower if it has to look into each span's list.
   internal readonly first_index: Size,
   // A span's `last_used` is the time of the latest event that it or a span nested in it used, which
   // shows that it lasted until then. This says that the log left the span open, and that its end is
