@@ -1,6 +1,6 @@
 // A set of moments, which can quickly say how much of any window it covers.
 
-import ./period { Period, covering }
+import ./period { Period, are_in_order, covering }
 
 // `earlier` is the length of all the parts before this one.
 data Part { from: Moment, to: Moment, earlier: Duration }
@@ -20,7 +20,7 @@ internal fn Coverage.empty() -> Coverage { Coverage { parts: [] } }
 // Adds as much of the stretches as is between `from` and `to`. They have to be in order, and
 // nothing after `from` may be covered yet.
 internal fn Coverage.add(edit self, stretches: [Period], from: Moment, to: Moment) {
-  proved require are_ordered(stretches) and (to <= from or @ends_by(from))
+  proved require are_in_order(stretches) and (to <= from or @ends_by(from))
   claim every now: Moment {
     @has(now) == ((old self).has(now) or (from <= now < to and covering(stretches, now) > 0))
   }
@@ -80,12 +80,6 @@ pub spec fn Coverage.total_by(self, now: Moment) -> Int {
 
 spec fn Part.total_by(self, now: Moment) -> Int {
   @earlier.micros() + min(@to, now).micros() - @from.micros()
-}
-
-pub spec fn are_ordered(stretches: [Period]) -> Bool {
-  every j, stretch in stretches {
-    stretch.from < stretch.to and every i in 0..j { stretches[i].to <= stretch.from }
-  }
 }
 
 pub proof fn counts_each_moment(coverage: Coverage, now: Moment, next: Moment) {

@@ -24,7 +24,8 @@ pub type OpenSpan {
   } else {
     is_honest(@start, @events[0], :start)
   }
-  claim are_in_order(@active, @since) and are_in_order(@paused, @since)
+  claim are_in_order(@active) and are_in_order(@paused)
+  claim all_end_by(@active, @since) and all_end_by(@paused, @since)
   claim if @events.is_empty() {
     every now: Moment {
       covering(@paused, now) == Int(@is_paused and @start.at <= now < @since)

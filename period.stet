@@ -37,9 +37,13 @@ pub spec fn covering(stretches: [Period], now: Moment) -> Int {
   stretches.count(stretch => stretch.from <= now < stretch.to)
 }
 
-// None is empty, and each ends by the time that the next begins. The last ends by `to`.
-pub spec fn are_in_order(stretches: [Period], to: Moment) -> Bool {
+// None is empty, and each ends by the time that the next begins.
+pub spec fn are_in_order(stretches: [Period]) -> Bool {
   every j, stretch in stretches {
-    stretch.from < stretch.to <= to and every i in 0..j { stretches[i].to <= stretch.from }
+    stretch.from < stretch.to and every i in 0..j { stretches[i].to <= stretch.from }
   }
+}
+
+pub spec fn all_end_by(stretches: [Period], limit: Moment) -> Bool {
+  every stretch in stretches { stretch.to <= limit }
 }

@@ -4,7 +4,7 @@ part open_span
 
 import ./boundary { Boundary, is_honest }
 import ./event { Event, all_between, is_paused_at }
-import ./period { Period, are_in_order, covering, tiles, total_length, total_micros }
+import ./period { Period, all_end_by, are_in_order, covering, tiles, total_length, total_micros }
 
 // One run of a key, from its start to its end.
 pub type Span<K: Owned> {
@@ -39,7 +39,8 @@ pub type Span<K: Owned> {
   claim every now: Moment {
     covering(@active, now) == Int(@start.at <= now < @end.at and not is_paused_at(@events, now))
   }
-  claim are_in_order(@active, @end.at) and are_in_order(@paused, @end.at)
+  claim are_in_order(@active) and are_in_order(@paused)
+  claim all_end_by(@active, @end.at) and all_end_by(@paused, @end.at)
 
 pub Span is Equal
 

@@ -2,12 +2,12 @@
 
 part proofs/timeline
 
-import ./coverage { Coverage, are_ordered, counts_each_moment }
+import ./coverage { Coverage, counts_each_moment }
 import ./event { is_paused_at }
 import ./moments {
   State, are_by_start, count_ends, counts_for, is_open_at, is_state_at, state_by_order,
 }
-import ./period { Period, covering }
+import ./period { Period, are_in_order, covering }
 import ./span { Span }
 
 // A key's totals in a window. The first four add up to the window's length.
@@ -150,7 +150,7 @@ fn Time.add(
   first_used: Moment,
   last_used: Moment,
 ) {
-  proved require are_ordered(stretches) and @all.ends_by(from)
+  proved require are_in_order(stretches) and @all.ends_by(from)
   claim every now: Moment {
     is_added = from <= now < to and covering(stretches, now) > 0
     @all.has(now) == ((old self).all.has(now) or is_added)
