@@ -17,7 +17,7 @@ pub data Anomaly { event: Event, reason: Reason }
 
 pub data Pairing<K: Owned> { spans: List<Span<K>> = [], anomalies: List<Anomaly> = [] }
 
-pub fn Pairing.reject(edit self, event: Event, reason: Reason) {
+internal fn Pairing.reject(edit self, event: Event, reason: Reason) {
   claim identical(@spans, old @spans) and @anomalies == old @anomalies + [Anomaly { event, reason }]
   claim every other: Event { @uses(other) == (old self).uses(other) + Int(other == event) }
 

@@ -41,7 +41,7 @@ pub data Policy {
 }
 
 // When a span times out, or none if that isn't by `limit`.
-pub fn Policy.deadline(self, started: Moment, last_used: Moment, limit: Moment) -> Moment? {
+internal fn Policy.deadline(self, started: Moment, last_used: Moment, limit: Moment) -> Moment? {
   by_length = runs_out(@max_length, started, limit)
   runs_out(@max_silence, last_used, by_length else limit) else by_length
 }
