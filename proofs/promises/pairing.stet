@@ -1,0 +1,36 @@
+// Why the harms in promises/pairing.stet can't happen.
+part of proved
+
+proof fn shared_event_is_used_twice<K: Owned>(pairing: Pairing<K>, i: Int, j: Int) {
+  require 0 <= i < j < pairing.spans.size
+  claim if pairing.spans[i].events == pairing.spans[j].events {
+    pairing.uses(pairing.spans[j].events[0]) >= 2
+  }
+}
+
+proof fn pauses_are_not_active(span: Span<Job>) {
+  require are_in_sequence(span.events)
+  claim every i in 1..span.events.size {
+    every stretch in span.active {
+      (pause, next) = (span.events[i - 1], span.events[i])
+      not (pause.role == :pause and max(stretch.from, pause.at) < min(stretch.to, next.at))
+    }
+  } by {
+    now = max(stretch.from, span.events[i - 1].at)
+    prove covering(span.active, now) > 0
+  }
+}
+
+proof fn starts_precede_timeout(span: Span<Job>, all: [Span<Job>], period: Period, policy: Policy) {
+  require rules.fits_policy(span, period, policy), rules.is_well_timed(span, all, period, policy)
+  require any kept in all { identical(kept, span) }
+  claim every event in span.events {
+    event.role != :start or span.end.basis != :timeout or event.at < span.end.at
+  }
+}
+
+proof fn needs_pause_to_be_paused(span: Span<Job>) {
+  claim if span.events.all(event => event.role is :start | :stop) { span.paused.is_empty() }
+
+  if span.paused.first() is some(stretch) { prove covering(span.paused, stretch.from) > 0 }
+}
