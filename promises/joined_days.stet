@@ -27,6 +27,7 @@ pub fn total_joined(
 
   alone = spans.total(day, period, []).figures(key, window)
   together = spans.total(joined, whole, []).figures(key, window)
+  proof pairing_gives_nested_runs(log, period, policy)
   prove adds_only_outside(day.spans, joined.spans, period)
   proof joined_day_keeps_time(
     day.spans, joined.spans, log, period, whole, key, alone, together, window,

@@ -1,7 +1,9 @@
 // What pairing promises.
 part of proved
 
+// The promises that SPEC.md makes.
 pub fn pair_any_log(log: [Line], period: Period, policy: Policy) -> Pairing<Int> {
+  // Every event is used by exactly one span, or listed once as an anomaly.
   claim every index, line in log {
     result.uses(Event { index, at: line.at, role: line.role }) == 1
   }
@@ -21,33 +23,7 @@ pub fn pair_any_log(log: [Line], period: Period, policy: Policy) -> Pairing<Int>
     }
   }
 
-  claim are_tidy(result.spans, log, period)
-  claim every span in result.spans { span.depth == 0 or policy.second_start == :nest }
-  claim every span in result.spans { agrees_with_last_used(span, result.spans) }
-
-  pairing = spans.pair(log, line => line.key, line => line.at, line => line.role, period, policy)
-  proof spans_are_nested(pairing, policy)
-  prove every span in pairing.spans {
-    any its_log: List<Event> {
-      rules.agrees_with_log(pairing, log[span.events[0].index].key, its_log, period, policy)
-    }
-  }
-
-  prove every inner in pairing.spans {
-    every its_log: List<Event> {
-      if rules.agrees_with_log(pairing, inner.key, its_log, period, policy) {
-        every outer in pairing.spans { is_deeper_if_later(outer, inner) }
-      }
-    }
-  } by {
-    later_spans_are_deeper(pairing, inner.key, its_log, period, policy)
-  }
-
-  prove every span in pairing.spans { agrees_with_last_used(span, pairing.spans) } by {
-    timing_gives_last_used(span, pairing.spans, period, policy)
-  }
-
-  pairing
+  pair_lines(log, period, policy)
 }
 
 pub data Job { host: Text, attempt: (Int, Int) }

@@ -21,6 +21,7 @@ pub proof fn one_span_decides(log: [Line], period: Period, policy: Policy, key: 
   claim if any span in own { is_open_at(span, now) } {
     any span in own { is_innermost(span, own, now) }
   } by {
+    pairing_gives_nested_runs(log, period, policy)
     deepest_is_innermost(own, now)
   }
 }
@@ -83,6 +84,7 @@ pub fn total_harmlessly(
 
   pairing = pair_any_log(log, period, policy)
   got = spans.total(pairing, period, windows).figures(key, window)
+  proof pairing_gives_nested_runs(log, period, policy)
   proof observed_end_has_stop(pairing.spans, log, period, key, got, window)
   proof observed_time_is_shown(pairing.spans, log, period, key, got, window)
   proof lost_start_is_inferred(pairing.spans, log, period, key, got, window)

@@ -24,7 +24,8 @@ proof fn joined_day_keeps_time(
   together: Figures,
   window: Period,
 ) {
-  require are_tidy(day, log, period) and every span in day { agrees_with_last_used(span, day) }
+  require are_nested_runs_of(day, log, period)
+    and every span in day { agrees_with_last_used(span, day) }
   require adds_only_outside(day, joined, period) and window.length() == 1us
   require whole.from <= period.from <= window.from and window.to <= period.to <= whole.to
   require alone.follow(spans_of(day, key), window, period)
@@ -32,7 +33,7 @@ proof fn joined_day_keeps_time(
   claim have_same_time(alone, together)
 
   spec own = spans_of(day, key)
-  key_is_tidy(day, log, period, key)
+  key_has_nested_runs(day, log, period, key)
   prove every span in own { agrees_with_last_used(span, own) }
   prove adds_only_outside(own, spans_of(joined, key), period)
   joined_day_keeps_state(own, spans_of(joined, key), period, key, window.from)

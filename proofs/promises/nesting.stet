@@ -1,20 +1,45 @@
 // What the lemmas about totals and joined days need to know of the spans that pairing gives.
 part of proved
 
-// The spans use lines of the log, and two of a key that are open together are nested.
-pub spec fn are_tidy(all: [Span<Int>], log: [Line], period: Period) -> Bool {
-  (every span in all {
-    span.is_within(period)
-      and are_in_sequence(span.events)
-      and (span.start.is_observed() or span.depth == 0)
-      and every event in span.events {
-        log.has(Line { key: span.key, at: event.at, role: event.role })
+proof fn pairing_gives_nested_runs(log: [Line], period: Period, policy: Policy) {
+  spec pairing = pair_any_log(log, period, policy)
+  claim are_nested_runs_of(pairing.spans, log, period)
+  claim every span in pairing.spans { span.depth == 0 or policy.second_start == :nest }
+  claim every span in pairing.spans { agrees_with_last_used(span, pairing.spans) }
+
+  spans_are_nested(pairing, policy)
+  prove every inner in pairing.spans {
+    every its_log: List<Event> {
+      if rules.agrees_with_log(pairing, inner.key, its_log, period, policy) {
+        every outer in pairing.spans { is_deeper_if_later(outer, inner) }
       }
-  })
-    and every a in all {
-      every b in all { a.key != b.key or are_apart_or_nested(a, b) }
     }
+  } by {
+    later_spans_are_deeper(pairing, inner.key, its_log, period, policy)
+  }
+
+  prove every span in pairing.spans { agrees_with_last_used(span, pairing.spans) } by {
+    timing_gives_last_used(span, pairing.spans, period, policy)
+  }
+}
+
+// Each span is a run of the log, and two of a key that are open together are nested.
+spec fn are_nested_runs_of(all: [Span<Int>], log: [Line], period: Period) -> Bool {
+  (every span in all { is_run_of(span, log, period) })
+    and (every a in all {
+      every b in all { a.key != b.key or are_apart_or_nested(a, b) }
+    })
     and are_deeper_if_later(all)
+}
+
+// The span is in the period and uses lines of the log. If it's nested, those include its start.
+spec fn is_run_of(span: Span<Int>, log: [Line], period: Period) -> Bool {
+  span.is_within(period)
+    and are_in_sequence(span.events)
+    and (span.start.is_observed() or span.depth == 0)
+    and every event in span.events {
+      log.has(Line { key: span.key, at: event.at, role: event.role })
+    }
 }
 
 spec fn are_deeper_if_later(all: [Span<Int>]) -> Bool {
@@ -73,7 +98,7 @@ proof fn spans_are_nested(pairing: Pairing<Int>, policy: Policy) {
 
 // A span that was left open ends at its `last_used` exactly if a span of its key has an event
 // there. So in one pairing, any start at that moment is nested in it.
-pub spec fn agrees_with_last_used(span: Span<Int>, all: [Span<Int>]) -> Bool {
+spec fn agrees_with_last_used(span: Span<Int>, all: [Span<Int>]) -> Bool {
   span.is_left_open_at_last_used
     == (span.end.basis is :period_edge | :last_event and any other in all {
       other.key == span.key and rules.has_event_at(other.events, span.end.at)
@@ -86,8 +111,8 @@ proof fn timing_gives_last_used(span: Span<Int>, all: [Span<Int>], period: Perio
   claim agrees_with_last_used(span, all)
 }
 
-proof fn key_is_tidy(all: [Span<Int>], log: [Line], period: Period, key: Int) {
-  require are_tidy(all, log, period)
+proof fn key_has_nested_runs(all: [Span<Int>], log: [Line], period: Period, key: Int) {
+  require are_nested_runs_of(all, log, period)
 
   spec own = spans_of(all, key)
   claim are_well_nested(own) and are_deeper_if_later(own)

@@ -54,12 +54,12 @@ proof fn observed_time_is_shown(
   got: Figures,
   window: Period,
 ) {
-  require window.length() == 1us and are_tidy(all, log, period)
+  require window.length() == 1us and are_nested_runs_of(all, log, period)
   require got.fills(window) and got.follow(spans_of(all, key), window, period)
   claim not has_observed_time(got) or is_between_events(all, log, key, window.from)
 
   if has_observed_time(got) {
-    key_is_tidy(all, log, period, key)
+    key_has_nested_runs(all, log, period, key)
     observed_time_is_between_events(spans_of(all, key), key, got, window, period)
     prove any span in all { span.key == key and is_shown_by(span, all, window.from) }
     shown_moment_is_between_events(all, log, period, key, window.from)
@@ -90,7 +90,7 @@ proof fn shown_moment_is_between_events(
   key: Int,
   now: Moment,
 ) {
-  require are_tidy(all, log, period)
+  require are_nested_runs_of(all, log, period)
   require any span in all { span.key == key and is_shown_by(span, all, now) }
   claim is_between_events(all, log, key, now)
 }
@@ -104,7 +104,7 @@ proof fn lost_start_is_inferred(
   got: Figures,
   window: Period,
 ) {
-  require window.length() == 1us and are_tidy(all, log, period)
+  require window.length() == 1us and are_nested_runs_of(all, log, period)
   require got.follow(spans_of(all, key), window, period)
 
   spec now = window.from
@@ -113,7 +113,7 @@ proof fn lost_start_is_inferred(
       got.inferred_active + got.inferred_paused == 1us and not has_observed_time(got)
     }
   } by {
-    key_is_tidy(all, log, period, key)
+    key_has_nested_runs(all, log, period, key)
     prove is_innermost(span, spans_of(all, key), now)
   }
 }
@@ -126,7 +126,7 @@ proof fn observed_end_has_stop(
   got: Figures,
   window: Period,
 ) {
-  require are_tidy(all, log, period) and got.follow(spans_of(all, key), window, period)
+  require are_nested_runs_of(all, log, period) and got.follow(spans_of(all, key), window, period)
   claim if got.observed_ends > 0 {
     any line in log {
       line.key == key and line.role == :stop and window.from <= line.at <= window.to
