@@ -113,34 +113,8 @@ pub fn pair_harmlessly(log: [(Job, Moment, Role)], period: Period, policy: Polic
     }
   }
 
-  prove every odd in pairing.anomalies {
-    every span in pairing.spans {
-      every its_log: List<Event> {
-        if rules.is_rightly_rejected(odd, span.key, pairing.spans, its_log, period, policy)
-            and odd.reason is :not_started | :never_stopped {
-          not (span.start.at < odd.event.at < span.end.at)
-        }
-      }
-    }
-  } by {
-    rules.stop_is_outside(odd, span, pairing.spans, its_log, period, policy)
-  }
-
-  prove every j, later in pairing.spans {
-    every i in 0..j { pairing.spans[i].events != later.events }
-  } by {
-    shared_event_is_used_twice(pairing, i, j)
-  }
-
-  prove every span in pairing.spans {
-    any other in pairing.spans {
-      other.key == span.key and any event in other.events {
-        event.at <= span.end.at and policy.allows_silence(event.at, span.end.at)
-      }
-    }
-  } by {
-    unfold rules.is_well_timed(span, pairing.spans, period, policy)
-  }
-
+  proof rejected_events_are_outside_spans(pairing, period, policy)
+  proof spans_have_different_events(pairing)
+  proof spans_end_soon_after_an_event(pairing.spans, period, policy)
   pairing
 }

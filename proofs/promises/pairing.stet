@@ -1,6 +1,43 @@
 // Why the harms in promises/pairing.stet can't happen.
 part of proved
 
+proof fn rejected_events_are_outside_spans(pairing: Pairing<Job>, period: Period, policy: Policy) {
+  claim every odd in pairing.anomalies {
+    every span in pairing.spans {
+      every its_log: List<Event> {
+        if rules.is_rightly_rejected(odd, span.key, pairing.spans, its_log, period, policy)
+            and odd.reason is :not_started | :never_stopped {
+          not (span.start.at < odd.event.at < span.end.at)
+        }
+      }
+    }
+  } by {
+    rules.stop_is_outside(odd, span, pairing.spans, its_log, period, policy)
+  }
+}
+
+proof fn spans_end_soon_after_an_event(all: [Span<Job>], period: Period, policy: Policy) {
+  require rules.are_well_timed(all, period, policy)
+  claim every span in all {
+    any other in all {
+      other.key == span.key and any event in other.events {
+        event.at <= span.end.at and policy.allows_silence(event.at, span.end.at)
+      }
+    }
+  } by {
+    unfold rules.is_well_timed(span, all, period, policy)
+  }
+}
+
+proof fn spans_have_different_events(pairing: Pairing<Job>) {
+  require every span in pairing.spans { pairing.uses(span.events[0]) == 1 }
+  claim every j, later in pairing.spans {
+    every i in 0..j { pairing.spans[i].events != later.events }
+  } by {
+    shared_event_is_used_twice(pairing, i, j)
+  }
+}
+
 proof fn shared_event_is_used_twice<K: Owned>(pairing: Pairing<K>, i: Int, j: Int) {
   require 0 <= i < j < pairing.spans.size
   claim if pairing.spans[i].events == pairing.spans[j].events {
