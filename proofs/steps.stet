@@ -1,4 +1,9 @@
 // The ways that a track can change, each with a lemma that it stays sound.
+//
+// Three of these lemmas prove `is_sound` one part at a time, since nine short searches are much
+// quicker than one long one. An importer repeats them for its own key, and can't release if one
+// runs out. The steps can't move to a shared lemma, because each proves its part from the facts of
+// its own change.
 part of track
 
 // The event has been rejected, for a reason that was true.
@@ -49,6 +54,8 @@ proof fn rejecting_keeps_sound<K: Key + Copy + Owned>(
   unfold after.stays_sound(before, taken)
   if before.is_sound() and before.is_before(taken) and before.log.has(taken) {
     unfold before.is_sound()
+
+    // One part at a time, for the reason at the top of this file.
     prove after.has_sound_result()
     prove after.is_well_nested()
     prove after.knows_last_end()
@@ -86,6 +93,8 @@ proof fn opening_keeps_sound<K: Key + Copy + Owned>(
   unfold after.stays_sound(before, taken)
   if before.is_sound() and before.is_before(taken) and before.log.has(taken) {
     unfold before.is_sound()
+
+    // One part at a time, for the reason at the top of this file.
     prove after.has_sound_result()
     prove after.is_well_nested()
     prove after.knows_last_end()
@@ -212,6 +221,7 @@ proof fn stopping_keeps_sound<K: Key + Copy + Owned>(
       )
     }
 
+    // One part at a time, for the reason at the top of this file.
     prove after.has_sound_result()
     prove after.is_well_nested()
     prove after.knows_last_end()
