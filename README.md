@@ -3,6 +3,7 @@ Logs say when a machine started, paused, resumed and stopped. This package turns
 
 Add it to a program with `stet add PATH/TO/THIS/FOLDER local/spans`.
 
+## Pair a log
 ```stet
 import local/spans { Period, Policy, Role }
 
@@ -41,7 +42,7 @@ fn main() {
   }
 }
 ```
-```
+```text
 lathe ran for 110 min (end inferred: timeout)
 kiln: not_started
 ```
@@ -51,7 +52,7 @@ demo/main.stet is a longer example, which reads a log from text.
 - **Events** of any type, in any order. Those of one key that have the same time are taken in the order given, so reverse a log that's newest first. Otherwise, where one run stops just as the next starts, the two events are taken the wrong way around.
 - **Three pure functions,** for an event's key, its time and its role, which is `:start`, `:pause`, `:resume` or `:stop`. The key can be anything that a Map's can, if it owns its data, so for a Str write `line => copy line.machine`. Filter out other kinds of event first.
 - **The period,** which is the whole time that the log covers, including both ends. For times from outside your program, `Period.between(from, to)` returns none if they're backward.
-  - Events outside it are anomalies, and inform nothing. So passing a part of that time, such as one shift, loses the runs that cross its edges. For the period 0 to 100, a run from -10 to 110 gets no span. For a shift's totals, pair the whole log, and then see [A report by shift](#a-report-by-shift).
+  - Events outside it are anomalies, and inform nothing. So passing a part of that time, such as one shift, loses the runs that cross its edges. For the period 0 to 100, a run from -10 to 110 gets no span. For a shift's totals, pair the whole log, and then see [Total it by shift](#total-it-by-shift).
 - **A policy.** Its first three fields have no defaults.
 
 | Field | Choice | What happens |
@@ -100,7 +101,7 @@ NOTES.md has the finer rules.
 
 Pairing takes O(n log n) time. A million shuffled events took 0.1 to 0.3 seconds in test/large.stet.
 
-## A report by shift
+## Total it by shift
 Pair the whole log, and then pass `spans.total` the pairing, the same period, and your windows.
 
 ```stet
@@ -138,7 +139,7 @@ fn main() {
   Console.print("late shift: press was idle for {idle} h, and unobserved for {unobserved} h")
 }
 ```
-```
+```text
 early shift: lathe ran for 2 h, 0 h of it inferred
 late shift: lathe ran for 1 h, 0 h of it inferred
 late shift: kiln ran for 5 h, 5 h of it inferred

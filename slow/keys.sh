@@ -16,14 +16,7 @@ if [ $# -eq 0 ]; then
     '(Bool, Char)' '(Text, Int?)' Letter Job Source
 fi
 
-package=$PWD
-work=$(mktemp -d)
-trap 'rm -rf "$work"' EXIT
-cd "$work"
-
-stet new app tool empty
-cd app
-stet add "$package" local/spans
+. test/support/app.sh
 
 status=0
 prove_and_release() {
@@ -69,14 +62,7 @@ fn main() {
 END
 
   grep -v '^  claim' ../claiming.stet > src/main.stet
-  cat >> src/main.stet <<'END'
-
-fn percent(part: Int) -> Int {
-  claim 0 <= result <= 100
-
-  part.clamp(0, 100)
-}
-END
+  add_unrelated_claim
   prove_and_release "$key, with an unrelated claim"
 
   cp ../claiming.stet src/main.stet

@@ -5,21 +5,7 @@
 # there, and can still fail the release of a program that imports it.
 set -eu
 
-package=$PWD
-work=$(mktemp -d)
-trap 'rm -rf "$work"' EXIT
-cd "$work"
-
-stet new app tool empty
-cd app
-stet add "$package" local/spans
-
-# Releases the program in src/main.stet, and compares what it prints with ../expected.
-release_and_run() {
-  stet release --no-tests
-  out/main > ../printed
-  diff ../expected ../printed
-}
+. test/support/app.sh
 
 # A program that claims nothing has nothing to prove. If it had to prove the package's claims again
 # for its key, there would be keys for which it couldn't.
@@ -30,20 +16,12 @@ expect_no_proofs() {
   fi
 }
 
-# Prints one of the README's fenced blocks, counting from 1.
-readme_block() {
-  awk -v wanted="$1" '/^```/ { fences++; next } fences == 2 * wanted - 1' "$package/README.md"
-}
-
-readme_block 1 > src/main.stet
-readme_block 2 > ../expected
-release_and_run
-expect_no_proofs
-
-readme_block 3 > src/main.stet
-readme_block 4 > ../expected
-release_and_run
-expect_no_proofs
+for section in "Pair a log" "Total it by shift"; do
+  readme_block "$section" stet > src/main.stet
+  readme_block "$section" text > ../expected
+  release_and_run
+  expect_no_proofs
+done
 
 # This one has keys that are tuples and records, and calls each of the package's functions.
 cat > src/main.stet <<'END'
