@@ -1,6 +1,7 @@
 // Totals many keys in many windows that give no rows, which should cost next to nothing.
 import random
-import spans { Figures, Period, Policy, Role, Row }
+import spans { Figures, Period, Policy, Row }
+import ./support/logs { Line, period }
 
 const key_count = 10_000
 const window_count = 10_000
@@ -9,13 +10,14 @@ const end = 100_000
 // Each shape takes about a hundredth of a second. Trying every key in every window takes five.
 const time_limit = 1s
 
-data Line { key: Int, second: Int, role: Role }
+const presume = Policy {
+  second_start: :restart,
+  orphaned_stop: :from_period_start,
+  still_open: :until_period_end,
+}
+
 data WrongRows { shape: Text }
 data TooSlow { shape: Text }
-
-fn period(from: Int, to: Int) -> Period {
-  Period { from: Moment.from_seconds(from), to: Moment.from_seconds(to) }
-}
 
 // These are on both sides of the period, and some touch it.
 fn outside(i: Int) -> Period {
@@ -25,25 +27,13 @@ fn outside(i: Int) -> Period {
 
 // Every key runs all through the period. The windows are followed by one from 0 to 50.
 fn check(shape: Str, window_at: fn(Int) -> Period) {
+  whole = period(0, end)
   var log = List<Line>()
   for key in 0..key_count {
-    log.push(Line { key, second: 0, role: :start })
-    log.push(Line { key, second: end, role: :stop })
+    log += logs.evenly_spaced(2, whole.length(), i => (key, if i == 0 { :start } else { :stop }))
   }
 
-  whole = period(0, end)
-  pairing = spans.pair(
-    log,
-    key: line => line.key,
-    time: line => Moment.from_seconds(line.second),
-    role: line => line.role,
-    period: whole,
-    policy: Policy {
-      second_start: :restart,
-      orphaned_stop: :from_period_start,
-      still_open: :until_period_end,
-    },
-  )
+  pairing = logs.pair(log, whole, presume)
 
   windows = List.filled_by(window_count, i => window_at(i)) + [period(0, 50)]
   began = Clock.monotonic()
