@@ -152,18 +152,3 @@ pub proof fn later_events_change_nothing(odd: Anomaly, before: [Event], after: [
 
   claim changes_nothing(odd, after) == changes_nothing(odd, before)
 }
-
-// A stop that's rightly rejected isn't within a span of its key.
-pub proof fn stop_is_outside<K: Owned>(
-  odd: Anomaly,
-  span: Span<K>,
-  spans: [Span<K>],
-  log: [Event],
-  period: Period,
-  policy: Policy,
-) {
-  require is_rightly_rejected(odd, span.key, spans, log, period, policy)
-  require any kept in spans { identical(kept, span) }
-  require odd.reason is :not_started | :never_stopped
-  claim not (span.start.at < odd.event.at < span.end.at)
-}

@@ -387,7 +387,7 @@ proof fn ending_keeps_to_max_silence<K: Key + Copy + Owned>(
       before.has_recent_event(now)
     }
   } by {
-    cases now <= before.last_used
+    cases now <= before.last_used  // This keeps the search short for any key.
   }
 }
 

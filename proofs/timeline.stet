@@ -103,7 +103,8 @@ proof fn totals_count_moment(timeline: Timeline, now: Moment, next: Moment) {
   claim growth(timeline.active.inferred, now, next) == Int(state is :active(true))
   claim growth(timeline.paused.inferred, now, next) == Int(state is :paused(true))
 
-  // Each of the four running totals grows by one for a moment that it has.
+  // Each of the four running totals grows by one for a moment that it has. A prune keeps only the
+  // first of these steps, so put the others back.
   counts_each_moment(timeline.active.all, now, next)
   counts_each_moment(timeline.paused.all, now, next)
   counts_each_moment(timeline.active.inferred, now, next)
@@ -169,5 +170,5 @@ pub proof fn wider_window_shows_run(
   ends_are_between(timeline.observed_ends, before, period)
   ends_are_between(timeline.observed_ends, after, period)
   ends_are_between(timeline.inferred_ends, before, period)
-  ends_are_between(timeline.inferred_ends, after, period)
+  ends_are_between(timeline.inferred_ends, after, period)  // That's both kinds, in both parts.
 }

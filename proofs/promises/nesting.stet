@@ -14,8 +14,6 @@ proof fn pairing_gives_nested_runs(log: [Line], period: Period, policy: Policy) 
         every outer in pairing.spans { is_deeper_if_later(outer, inner) }
       }
     }
-  } by {
-    later_spans_are_deeper(pairing, inner.key, its_log, period, policy)
   }
 
   prove every span in pairing.spans { agrees_with_last_used(span, pairing.spans) } by {
@@ -57,20 +55,6 @@ spec fn is_deeper_if_later(outer: Span<Int>, inner: Span<Int>) -> Bool {
     outer.depth < inner.depth
   } else {
     true
-  }
-}
-
-proof fn later_spans_are_deeper(
-  pairing: Pairing<Int>,
-  key: Int,
-  its_log: [Event],
-  period: Period,
-  policy: Policy,
-) {
-  require rules.agrees_with_log(pairing, key, its_log, period, policy)
-  require every span in pairing.spans { pairing.uses(span.events[0]) == 1 }
-  claim every outer in pairing.spans {
-    every inner in pairing.spans { inner.key != key or is_deeper_if_later(outer, inner) }
   }
 }
 

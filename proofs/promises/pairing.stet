@@ -11,8 +11,6 @@ proof fn rejected_events_are_outside_spans(pairing: Pairing<Job>, period: Period
         }
       }
     }
-  } by {
-    rules.stop_is_outside(odd, span, pairing.spans, its_log, period, policy)
   }
 }
 
@@ -24,8 +22,6 @@ proof fn spans_end_soon_after_an_event(all: [Span<Job>], period: Period, policy:
         event.at <= span.end.at and policy.allows_silence(event.at, span.end.at)
       }
     }
-  } by {
-    unfold rules.is_well_timed(span, all, period, policy)
   }
 }
 
@@ -33,15 +29,6 @@ proof fn spans_have_different_events(pairing: Pairing<Job>) {
   require every span in pairing.spans { pairing.uses(span.events[0]) == 1 }
   claim every j, later in pairing.spans {
     every i in 0..j { pairing.spans[i].events != later.events }
-  } by {
-    shared_event_is_used_twice(pairing, i, j)
-  }
-}
-
-proof fn shared_event_is_used_twice<K: Owned>(pairing: Pairing<K>, i: Int, j: Int) {
-  require 0 <= i < j < pairing.spans.size
-  claim if pairing.spans[i].events == pairing.spans[j].events {
-    pairing.uses(pairing.spans[j].events[0]) >= 2
   }
 }
 
@@ -68,6 +55,4 @@ proof fn starts_precede_timeout(span: Span<Job>, all: [Span<Job>], period: Perio
 
 proof fn needs_pause_to_be_paused(span: Span<Job>) {
   claim if span.events.all(event => event.role is :start | :stop) { span.paused.is_empty() }
-
-  if span.paused.first() is some(stretch) { prove covering(span.paused, stretch.from) > 0 }
 }
