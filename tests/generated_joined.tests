@@ -3,7 +3,7 @@
 import random
 import spans { Figures, Pairing, Policy, Role, SecondStart, StillOpen }
 import ./helpers { Line, at, pair_lines, parse, period }
-import ./inputs { Choices }
+import ./inputs { Choices, every_order }
 import ./model
 
 // A log that's paired on its own.
@@ -35,11 +35,7 @@ test "joined days, with every order of up to four events on their border" {
     still_open: each(StillOpen.all),
   }
 
-  for number in 0..4.pow(4) {
-    ties = List.filled_by(4, place => {
-      Line { machine: "a", at: at(2), role: Role.all[number / 4.pow(place) % 4] }
-    })
-
+  for ties in every_order([2, 2, 2, 2]) {
     for size in 0..=4 {
       for cut in 0..=size {
         first = Day { opens: 0, closes: 2, log: parse("a start 1") + ties[..cut] }

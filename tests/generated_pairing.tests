@@ -3,7 +3,7 @@
 import random
 import spans { Period, Policy, Role, SecondStart, Span, StillOpen }
 import ./helpers { Line, at, pair_lines }
-import ./inputs { Choices, Name, Second, from, log_of, to }
+import ./inputs { Choices, Name, Second, every_order, from, log_of, to }
 import ./model
 import ./scale { Origin, Scale, Tick, whole_seconds }
 
@@ -43,12 +43,7 @@ test "every order of five events of one key" {
     still_open: each(StillOpen.all),
   }
 
-  for number in 0..4.pow(5) {
-    var log = List<Line>()
-    for place, second in [2, 4, 4, 7, 11] {
-      log.push(Line { machine: "a", at: at(second), role: Role.all[number / 4.pow(place) % 4] })
-    }
-
+  for log in every_order([2, 4, 4, 7, 11]) {
     check(log, policy)
     check(log, Policy { ..policy, max_length: 7s, max_silence: 3s })
   }

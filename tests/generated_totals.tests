@@ -3,7 +3,7 @@
 import random
 import spans { Figures, Policy, Role, SecondStart, StillOpen }
 import ./helpers { Line, at }
-import ./inputs { Choices, Name, Second, from, log_of, to }
+import ./inputs { Choices, Name, Second, every_order, from, log_of, to }
 import ./model
 import ./scale { Origin, Scale, Tick, whole_seconds }
 
@@ -47,14 +47,7 @@ test "totals of every order of five nested events" {
   }
 
   seconds = each([1, 1, 1, 4, 9], [1, 3, 7, 7, 7], [7, 9, 10, 12, 12])
-  for number in 0..4.pow(5) {
-    var log = List<Line>()
-    for place, second in seconds {
-      log.push(Line { machine: "a", at: at(second), role: Role.all[number / 4.pow(place) % 4] })
-    }
-
-    check_totals(log, policy, [(0, 1), (1, 7), (7, 13)])
-  }
+  for log in every_order(seconds) { check_totals(log, policy, [(0, 1), (1, 7), (7, 13)]) }
 }
 
 fn check_totals(log: [Line], policy: Policy, windows: [(Int, Int)], scale: Scale = whole_seconds) {

@@ -37,3 +37,12 @@ pub fn Choices.policy(self) -> Policy {
 pub fn log_of(entries: [(Name, Second, Role)]) -> List<Line> {
   entries.map(((name, second, role)) => Line { machine: name.name, at: at(second), role })
 }
+
+// Every log of key a that has an event of any role at each of these seconds.
+pub fn every_order(seconds: [Int]) -> List<List<Line>> {
+  List.filled_by(4.pow(seconds.size), number => {
+    List.filled_by(seconds.size, place => {
+      Line { machine: "a", at: at(seconds[place]), role: Role.all[number / 4.pow(place) % 4] }
+    })
+  })
+}
