@@ -1,10 +1,9 @@
 // A run whose start was lost, and that's given an allowance.
 
 import spans { Figures, Period, Policy }
-import ./helpers { at, figures, outline, pair_lines, pair_log, parse, period, usual }
+import ./helpers { allow, at, figures, outline, pair_lines, pair_log, parse, period, usual }
 
-const allow = Policy { ..usual, orphaned_stop: :allowance(15s) }
-const nest = Policy { ..allow, second_start: :nest }
+const allow_and_nest = Policy { ..allow, second_start: :nest }
 
 test "an orphaned stop ends a span that began the allowance before it" {
   pairing = pair_log("a stop 40", allow)
@@ -47,7 +46,7 @@ test "a second start restarts it, repeats or nests in it" {
   expect outline(pair_log(log, Policy { ..allow, second_start: :repeat }))
     == ["a 15(assumed)..60 [0, 1, 2]"]
 
-  pairing = pair_log("{log}, a stop 70", nest)
+  pairing = pair_log("{log}, a stop 70", allow_and_nest)
   expect outline(pairing) == ["a 15(assumed)..70 [0, 3]", "a 50..60 [1, 2]"]
   expect pairing.spans.map(span => span.depth) == [0, 1]
   expect pairing.spans[0].paused == [period(30, 70)]
@@ -79,8 +78,9 @@ test "an allowance is cut short at the period's start, and is still marked as as
 }
 
 test "an allowance is cut short at the end of the key's previous span" {
-  expect outline(pair_log("a start 10, a stop 20, a stop 25, a stop 25", each(allow, nest)))
-    == ["a 10..20 [0, 1]", "a 20(assumed)..25 [2]", "a 25(assumed)..25 [3]"]
+  expect outline(
+    pair_log("a start 10, a stop 20, a stop 25, a stop 25", each(allow, allow_and_nest))
+  ) == ["a 10..20 [0, 1]", "a 20(assumed)..25 [2]", "a 25(assumed)..25 [3]"]
 }
 
 test "a span follows the one that cut its allowance short, even if that took no time" {
@@ -91,7 +91,10 @@ test "a span follows the one that cut its allowance short, even if that took no 
 }
 
 test "an allowance is cut short where the previous span timed out, and not at its last event" {
-  policy = each(Policy { ..nest, max_length: 40s }, Policy { ..nest, max_silence: 20s })
+  policy = each(
+    Policy { ..allow_and_nest, max_length: 40s },
+    Policy { ..allow_and_nest, max_silence: 20s },
+  )
   expect outline(pair_log("a start 10, a start 25, a stop 30, a stop 55", policy))
     == ["a 10..50(timeout) [0]", "a 25..30 [1, 2]", "a 50(assumed)..55 [3]"]
 }

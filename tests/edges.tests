@@ -1,9 +1,8 @@
 // Spans that are open at either edge of the period.
 
 import spans { Policy }
-import ./helpers { outline, pair_lines, pair_log, parse, period, usual }
+import ./helpers { outline, pair_lines, pair_log, parse, period, presume, usual }
 
-const presume = Policy { ..usual, orphaned_stop: :from_period_start }
 const until_last = Policy { ..usual, still_open: :until_last_event }
 const drop_open = Policy { ..usual, still_open: :anomaly }
 

@@ -10,6 +10,12 @@ pub const usual = Policy {
   still_open: :until_period_end,
 }
 
+// Each of these differs from `usual` in one choice.
+pub const nest = Policy { ..usual, second_start: :nest }
+pub const repeat = Policy { ..usual, second_start: :repeat }
+pub const presume = Policy { ..usual, orphaned_stop: :from_period_start }
+pub const allow = Policy { ..usual, orphaned_stop: :allowance(15s) }
+
 pub fn at(seconds: Int) -> Moment { Moment.from_seconds(seconds) }
 
 pub fn period(from: Int, to: Int) -> Period { Period { from: at(from), to: at(to) } }

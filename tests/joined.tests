@@ -2,10 +2,9 @@
 // so on.
 
 import spans { Figures, Pairing, Policy }
-import ./helpers { at, outline, pair_lines, parse, period, usual }
+import ./helpers { allow, at, outline, pair_lines, parse, period, presume, usual }
 
-const presume = Policy { ..usual, orphaned_stop: :from_period_start }
-const nest = Policy { ..presume, second_start: :nest }
+const presume_and_nest = Policy { ..presume, second_start: :nest }
 
 fn join(days: [Str], policy: Policy) -> Pairing<Text> {
   var joined = Pairing<Text> {}
@@ -52,15 +51,16 @@ test "the next day's run isn't nested in one that never stopped" {
     ["a start 10, a start 20, a stop 30", "a start 100, a stop 150"],
     0,
     100,
-    nest,
+    presume_and_nest,
   ) == Figures { active: 90s, inferred_active: 70s, idle: 10s, observed_ends: 1, inferred_ends: 1 }
 }
 
 test "a span that's nested at the very border only speaks for its own day" {
   blip = "a start 100, a stop 100"
   expected = Figures { active: 90s, idle: 10s, observed_ends: 1, inferred_ends: 1 }
-  expect joined_figures(["a start 10, {blip}", "a start 100, a stop 150"], 0, 100, nest) == expected
-  expect joined_figures(["a start 10", "a start 100, {blip}, a stop 150"], 0, 100, nest)
+  expect joined_figures(["a start 10, {blip}", "a start 100, a stop 150"], 0, 100, presume_and_nest)
+    == expected
+  expect joined_figures(["a start 10", "a start 100, {blip}, a stop 150"], 0, 100, presume_and_nest)
     == Figures { ..expected, inferred_active: 90s }
 }
 
@@ -74,9 +74,8 @@ test "an index still refers to its own day's list, so sorting mixes the days' an
 
 test "an allowance doesn't reach back into the day before" {
   days = ["a start 80, a stop 95", "a stop 105"]
-  policy = Policy { ..usual, orphaned_stop: :allowance(15s) }
-  expect outline(join(days, policy)) == ["a 80..95 [0, 1]", "a 100(assumed)..105 [0]"]
-  expect joined_figures(days, 0, 200, policy)
+  expect outline(join(days, allow)) == ["a 80..95 [0, 1]", "a 100(assumed)..105 [0]"]
+  expect joined_figures(days, 0, 200, allow)
     == Figures { active: 20s, inferred_active: 5s, idle: 180s, observed_ends: 2 }
 }
 

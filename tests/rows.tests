@@ -1,14 +1,15 @@
 // Which windows and keys get a row, and in what order. The log covers the seconds from 0 to 100.
 
 import spans { Figures, Period, Policy, Row, Totals }
-import ./helpers { pair_log, period, usual }
+import ./helpers { pair_log, period, presume, usual }
 
 fn total(log: Str, windows: [Period], policy: Policy = usual) -> Totals<Text> {
   spans.total(pair_log(log, policy), period(0, 100), windows)
 }
 
-// Gives the window and the key of each row.
-fn outline(totals: Totals<Text>) -> List<Text> { totals.rows.map(row => "{row.window} {row.key}") }
+fn windows_and_keys(totals: Totals<Text>) -> List<Text> {
+  totals.rows.map(row => "{row.window} {row.key}")
+}
 
 test "rows are in the order of the windows, and then of the keys' first spans" {
   log = "a start 60, a stop 70, b start 10, b stop 90, c stop 5"
@@ -24,33 +25,34 @@ test "rows are in the order of the windows, and then of the keys' first spans" {
 
 test "a key keeps its place in a window where another ran before it" {
   log = "a start 5, a stop 5, b start 50, b stop 60, a start 70, a stop 80"
-  expect outline(total(log, [period(40, 100)])) == ["0 a", "0 b"]
+  expect windows_and_keys(total(log, [period(40, 100)])) == ["0 a", "0 b"]
 }
 
 test "windows that overlap or repeat each get a row, and one that takes no time gets none" {
   log = "a start 10, a pause 40, a resume 60, a stop 80"
   windows = [period(0, 50), period(50, 100), period(0, 100), period(45, 45), period(0, 50)]
-  expect outline(total(log, windows)) == ["0 a", "1 a", "2 a", "4 a"]
+  expect windows_and_keys(total(log, windows)) == ["0 a", "1 a", "2 a", "4 a"]
 }
 
 test "a window that's all idle or unobserved has no row" {
   log = "a start 10, a pause 20, a resume 30"
   windows = [period(0, 40), period(40, 60), period(60, 100)]
-  expect outline(total(log, windows, Policy { ..usual, max_length: 50s })) == ["0 a", "1 a"]
+  expect windows_and_keys(total(log, windows, Policy { ..usual, max_length: 50s }))
+    == ["0 a", "1 a"]
 
   around = [period(-50, 50), period(50, 150), period(100, 200)]
-  presume = Policy { ..usual, orphaned_stop: :from_period_start }
-  expect outline(total("a resume 20, a pause 90", around, presume)) == ["0 a", "1 a"]
+  expect windows_and_keys(total("a resume 20, a pause 90", around, presume)) == ["0 a", "1 a"]
 }
 
 test "a run that only touches a window's border has no row there" {
   log = "a start 0, a stop 0, a start 20, a stop 50, a start 50, a stop 50"
-  expect outline(total(log, [period(-10, 0), period(0, 50), period(50, 100)])) == ["1 a"]
+  expect windows_and_keys(total(log, [period(-10, 0), period(0, 50), period(50, 100)])) == ["1 a"]
 }
 
 test "paused time or an end is enough for a row" {
   log = "a start 0, a pause 0, b start 20, b stop 20, c start 100"
-  expect outline(total(log, [period(10, 20), period(20, 100)])) == ["0 a", "0 b", "1 a", "1 c"]
+  expect windows_and_keys(total(log, [period(10, 20), period(20, 100)]))
+    == ["0 a", "0 b", "1 a", "1 c"]
 }
 
 test "there are no rows without windows, or without spans" {

@@ -1,8 +1,5 @@
-import spans { Policy }
-import ./helpers { outline, pair_log, period, usual }
+import ./helpers { nest, outline, pair_log, period, repeat }
 
-const nest = Policy { ..usual, second_start: :nest }
-const repeat = Policy { ..usual, second_start: :repeat }
 const doubled = "a start 10, a start 20, a stop 30, a stop 40"
 
 test "the same doubled start is a restart, a nested span or a repeat, as requested" {

@@ -1,9 +1,9 @@
 // A key's figures in a window. The log covers the seconds from 0 to 100.
 
 import spans { Figures, Period, Policy }
-import ./helpers { figures, outline, pair_lines, pair_log, parse, period, usual }
-
-const nest = Policy { ..usual, second_start: :nest }
+import ./helpers {
+  figures, nest, outline, pair_lines, pair_log, parse, period, presume, repeat, usual,
+}
 
 test "a run is shared between the windows that it crosses" {
   log = "a start 10, a pause 40, a resume 60, a stop 80"
@@ -44,12 +44,11 @@ test "a timeout's time after the last event is inferred, and a window's edge inf
 
 test "a presumed span's time before its first event is inferred" {
   log = "a resume 20, a pause 90"
-  policy = Policy { ..usual, orphaned_stop: :from_period_start }
-  expect figures(log, policy, from: -50, to: 50)
+  expect figures(log, presume, from: -50, to: 50)
     == Figures { active: 30s, paused: 20s, inferred_paused: 20s, unobserved: 50s }
-  expect figures(log, policy, from: 50, to: 150)
+  expect figures(log, presume, from: 50, to: 150)
     == Figures { active: 40s, paused: 10s, inferred_paused: 10s, unobserved: 50s, inferred_ends: 1 }
-  expect figures(log, policy, from: 100, to: 200) == Figures { unobserved: 100s }
+  expect figures(log, presume, from: 100, to: 200) == Figures { unobserved: 100s }
 }
 
 test "a nested span's events show that the one around it was still open" {
@@ -92,7 +91,7 @@ test "a nested span that starts as the log ends shows that the one around it las
 }
 
 test "a repeated start shows that a span lasted, and an anomaly doesn't" {
-  expect figures("a start 10, a start 40, a resume 70", Policy { ..usual, second_start: :repeat })
+  expect figures("a start 10, a start 40, a resume 70", repeat)
     == Figures { active: 90s, inferred_active: 60s, idle: 10s, inferred_ends: 1 }
 }
 
@@ -131,8 +130,7 @@ test "the figures are the same after a program has reordered the spans" {
 test "a run and a window can last from the first Moment to the last" {
   longest = Duration.from_seconds(Int.max_value())
   always = Period { from: Moment.epoch() - longest, to: Moment.epoch() + longest }
-  policy = Policy { ..usual, orphaned_stop: :from_period_start }
-  pairing = pair_lines(parse("a pause 0"), always, policy)
+  pairing = pair_lines(parse("a pause 0"), always, presume)
   half = always.length() / 2
   expect spans.total(pairing, always, [always]).rows.map(row => row.figures) == [
     Figures {
@@ -156,7 +154,6 @@ test "after a lost stop, nesting counts the later gaps as observed, and a repeat
   expect figures(log, nest)
     == Figures { active: 90s, inferred_active: 30s, idle: 10s, observed_ends: 2, inferred_ends: 1 }
 
-  repeat = Policy { ..usual, second_start: :repeat }
   expect outline(pair_log(log, repeat)) == ["a 10..40 [0, 1, 2]", "a 60..70 [3, 4]"]
   expect figures(log, repeat) == Figures { active: 40s, idle: 60s, observed_ends: 2 }
 }
