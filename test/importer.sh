@@ -16,7 +16,7 @@ expect_no_proofs() {
   fi
 }
 
-for section in "Pair a log" "Total it by shift"; do
+for section in "Pair a log" "Total it by shift" "Join two days"; do
   readme_block "$section" stet > src/main.stet
   readme_block "$section" text > ../expected
   release_and_run
